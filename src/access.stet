@@ -1,0 +1,45 @@
+// Who is calling, and which rows they may reach. A statement takes each table from one of these
+// functions, so a handler can't forget whose rows they are.
+
+import json { Json }
+import keys
+import sql { Row }
+import server/auth
+import server/http
+import server/tables
+import server/verbs
+
+// ## Callers
+
+// In order of rank, since the library knows a role by its number. Estimators and managers are
+// staff.
+pub type Role = customer | estimator | manager
+pub Role is Json
+pub Role is Row
+
+const manager_rank = 2
+expect manager_rank == Int(Role.manager)
+
+pub type Manager = verbs.HasRole<Text, manager_rank>
+
+// The migration that creates the accounts adds this one, which is a manager.
+const admin_id: Str = "1"
+
+pub fn sign_in(request: http.SignInRequest, admin_token: keys.Key) -> auth.SignIn<Text> {
+  proof = auth.verify_key("ADMIN_TOKEN", request.bearer(), admin_token) catch e {
+    return auth.key_unavailable(e)
+  }
+
+  auth.by_proof_lookup(proof, _ => :found(copy admin_id, manager_rank))
+}
+
+// ## Accounts
+
+pub type Accounts {}
+
+Accounts is tables.Shared {
+  name = "account"
+  fixed = ["role"]
+}
+
+pub fn accounts_to_manage(_: Manager) -> sql.Writable<Accounts, sql.Everyone> { Accounts.rows() }
