@@ -5,7 +5,7 @@ import json { Json }
 import keys
 import sql { Row }
 import server/auth
-import server/http
+import server/http { Staff }
 import server/tables
 import server/verbs
 
@@ -25,12 +25,22 @@ pub type Manager = verbs.HasRole<Text, manager_rank>
 // The migration that creates the accounts adds this one, which is a manager.
 const admin_id: Str = "1"
 
+data TokenOwner is Row { id: Int, role: Role }
+
+// The admin's token is a setting. Every other is stored, as its hash.
 pub fn sign_in(request: http.SignInRequest, admin_token: keys.Key) -> auth.SignIn<Text> {
   proof = auth.verify_key("ADMIN_TOKEN", request.bearer(), admin_token) catch e {
     return auth.key_unavailable(e)
   }
 
-  auth.by_proof_lookup(proof, _ => :found(copy admin_id, manager_rank))
+  if proof is not none {
+    return auth.by_proof_lookup(proof, _ => :found(copy admin_id, manager_rank))
+  }
+
+  auth.by_hash(request.bearer(), hash => {
+    owner = Accounts.whole().find_by_token<TokenOwner>("token_hash", hash) else return :unknown
+    :found("{owner.id}", Int(owner.role))
+  })
 }
 
 // ## Accounts
@@ -43,3 +53,5 @@ Accounts is tables.Shared {
 }
 
 pub fn accounts_to_manage(_: Manager) -> sql.Writable<Accounts, sql.Everyone> { Accounts.rows() }
+
+pub fn accounts(_: Staff<Text>) -> sql.Rows<Accounts> { Accounts.rows().read_only() }

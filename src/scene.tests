@@ -20,3 +20,9 @@ pub fn admin() -> TestClient { with_token("admin", admin_token) }
 pub fn new_account(name: Str, role: Role) -> Text {
   json.object().put("name", name).put("role", role).finish()
 }
+
+// Returns the account's id, and a client that's signed in to it.
+pub fn join(name: Str, role: Role) -> (Int, TestClient) {
+  id = admin().post("/accounts", new_account(name, role)).int_at("id")
+  (id, with_token(name, admin().post("/accounts/{id}/token", "").text_at("token")))
+}
