@@ -86,6 +86,27 @@ pub fn Offer.alternatives(self) -> List<Alternative> {
   @pieces.flat_map(piece => piece.alternatives())
 }
 
+pub spec fn is_offered(offered: Offer, key: Str) -> Bool {
+  any piece in offered.pieces {
+    any choice in piece.choices {
+      any alternative in choice.alternatives { alternative.key == key }
+    }
+  }
+}
+
+pub fn Offer.alternative_keys(self) -> Set<Text> {
+  claim every key: Text { result.has(key) == is_offered(self, key) }
+
+  var keys = Set<Text>()
+  for piece in @pieces {
+    for choice in piece.choices {
+      for alternative in choice.alternatives { keys.add(alternative.key) }
+    }
+  }
+
+  keys
+}
+
 expect Price { cents: 100, cents_per_thousand: 2000 }.for_copies(250) == 600
 expect Price { cents_per_thousand: 1 }.for_copies(499) == 0
 expect Price { cents_per_thousand: 1 }.for_copies(500) == 1

@@ -45,7 +45,7 @@ fn repeated_keys(offered: Offer) -> List<Problem> {
 
 fn broken_links(offered: Offer) -> List<Problem> {
   var found = List<Problem>()
-  alternative_keys = Set.of(offered.alternatives().map(alternative => alternative.key))
+  alternative_keys = offered.alternative_keys()
   for piece in offered.pieces {
     alternatives = piece.alternatives()
     for alternative in alternatives {

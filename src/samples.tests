@@ -11,3 +11,5 @@ pub fn folders_with(before: Str, after: Str) -> Offer {
   expect folders_json.contains(before)
   json.decode_strict<Offer>(folders_json.replace(before, after))
 }
+
+pub fn picks(keys: Str) -> Set<Text> { Set.of(keys.words().map(key => copy key)) }
