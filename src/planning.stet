@@ -2,24 +2,26 @@
 import error { Problem }
 import json { Json }
 import sql { Row }
-import ./offer { Offer, Operation, Piece, Quantity }
+import ./offer { Offer, Operation, Piece, Quantity, RecordKey }
 import ./picking { Picks, is_ordered }
+import ./setups
 
-pub type LineKind = piece | alternative | operation
+pub type LineKind = piece | alternative | operation | setup
 pub LineKind is Json
 pub LineKind is Row
 
-// A copy of one record of the offer. Each piece has a line of its own, which costs nothing.
+// A copy of one record of the offer. Each piece has a line of its own, which costs nothing. A
+// setup has a line for each piece's portion.
 pub data Line {
-  piece: Text,
+  piece: RecordKey,
   kind: LineKind,
-  source: Text,  // The record's key.
+  source: RecordKey,  // The record's key.
   name: Text,
   quantity: Quantity,  // The piece's.
   cents: Int,
   // These two list the sources of other lines.
-  requires: List<Text> = [],
-  needed_by: List<Text> = [],
+  requires: List<RecordKey> = [],
+  needed_by: List<RecordKey> = [],
 }
 
 pub Line is Json
@@ -29,7 +31,7 @@ pub data InvalidPicks { problems: List<Problem> }
 
 // ## The rules
 
-spec fn has_line(lines: [Line], kind: LineKind, key: Str) -> Bool {
+pub spec fn has_line(lines: [Line], kind: LineKind, key: Str) -> Bool {
   any line in lines { line.kind == kind and line.source == key }
 }
 
@@ -37,7 +39,7 @@ spec fn has_source(lines: [Line], key: Str) -> Bool {
   any line in lines { line.source == key }
 }
 
-spec fn points_within(line: Line, lines: [Line]) -> Bool {
+pub spec fn points_within(line: Line, lines: [Line]) -> Bool {
   (every key in line.requires { has_source(lines, key) })
     and every key in line.needed_by { has_source(lines, key) }
 }
@@ -56,6 +58,7 @@ spec fn keeps(piece: Piece, picks: Picks, kind: LineKind, key: Str) -> Bool {
     :operation => any operation in piece.operations {
       operation.key == key and is_needed(operation, piece, picks)
     }
+    :setup => false  // A setup isn't part of a piece.
   }
 }
 
@@ -93,7 +96,9 @@ pub fn plan(offered: Offer, picks: Picks) -> List<Line> {
   // It has the pieces that were ordered and the operations that they need, and no others.
   claim if succeeds {
     every kind: LineKind, key: Text {
-      has_line(result, kind, key) == belongs_in_job(offered, picks, kind, key)
+      if kind != :setup {
+        has_line(result, kind, key) == belongs_in_job(offered, picks, kind, key)
+      }
     }
   }
 
@@ -102,10 +107,26 @@ pub fn plan(offered: Offer, picks: Picks) -> List<Line> {
     every line in result { points_within(line, result) }
   }
 
+  // A setup's portions add up to its cost if anything in the job needs it, and otherwise to
+  // nothing.
+  claim if succeeds and setups.have_distinct_keys(offered.setups) {
+    every setup in offered.setups {
+      setups.charged(result, setup.key)
+        == if setups.is_needed(setup, result) { setup.cents } else { 0 }
+    }
+  }
+
   problems = picking.problems(offered, picks)
   if not problems.is_empty() { fail InvalidPicks { problems } }
 
-  prune(offered, picks)
+  work = prune(offered, picks)
+  portions = setups.charge_all(offered.setups, work)
+  prove every line in work + portions { points_within(line, work) }
+  prove every key: Text {
+    if has_source(work, key) { has_source(work + portions, key) }
+  }
+
+  work + portions
 }
 
 fn prune(offered: Offer, picks: Picks) -> List<Line> {
@@ -116,7 +137,7 @@ fn prune(offered: Offer, picks: Picks) -> List<Line> {
 
   claim every key: Text { has_line(result, :alternative, key) == picks.has(key) }
   claim every line in result {
-    has_line(result, :piece, line.piece) and points_to_picks(line, picks)
+    line.kind != :setup and has_line(result, :piece, line.piece) and points_to_picks(line, picks)
   }
 
   offered.pieces.flat_map(piece => piece_lines(piece, picks))
@@ -127,7 +148,7 @@ fn piece_lines(piece: Piece, picks: Picks) -> List<Line> {
     has_line(result, kind, key) == (is_ordered(piece, picks) and keeps(piece, picks, kind, key))
   }
 
-  claim every line in result { has_line(result, :piece, line.piece) }
+  claim every line in result { line.kind != :setup and has_line(result, :piece, line.piece) }
   claim if picking.is_complete(piece, picks) {
     every line in result { points_to_picks(line, picks) }
   }

@@ -21,7 +21,36 @@ test "a job has the picks and the work that they need, and no trace of the rest"
     insert x2000 piece insert 0
     insert x2000 alternative insert-2000 19000
     insert x2000 alternative round 3000
+    folder x500 setup die 5000 <cut
+    insert x2000 setup die 5000 <round
+    folder x500 setup ink 1000 <folder
+    insert x2000 setup ink 4000 <insert
+    folder x500 setup block 7500 <foil <stamp
     """
+}
+
+fn portions(setup: Str, keys: Str, offered: Offer = folders()) -> Text {
+  lines = plan(offered, samples.picks(keys)).filter(line => line.source == setup)
+  lines.map(line => "{line.piece} {line.cents}").join(", ")
+}
+
+test "a setup moves to the pieces that still need it" {
+  base = "folder-500 matte insert-1000"
+  expect portions("die", "{base} round tag-250 kraft") == "folder 3334, insert 3333, tag 3333"
+  expect portions("die", "{base} square tag-250 kraft") == "folder 5000, tag 5000"
+  expect portions("die", "{base} square") == "folder 10000"
+  expect portions("block", "{base} square") == ""
+}
+
+test "an odd cent goes to the portion that lost most by rounding" {
+  expect portions("ink", "folder-500 matte insert-1000 square") == "folder 1667, insert 3333"
+  cheap_ink = samples.folders_with(`"cents": 5000`, `"cents": 1`)
+  expect portions("ink", "folder-500 matte insert-1000 square", cheap_ink) == "folder 0, insert 1"
+}
+
+test "a setup that only a declined piece needs isn't charged" {
+  offered = samples.folders_with(`["cut", "round", "tag"]`, `["tag"]`)
+  expect portions("die", "folder-500 matte insert-1000 round", offered) == ""
 }
 
 // The sample's rules and prices, worked out by hand. It's none if the picks can't be ordered.
@@ -39,7 +68,7 @@ fn total_by_hand(picks: Picks) -> Int? {
   rounded = picked(picks, "round")
   total += if picks.has("insert-1000") { 12_000 + 1500 * rounded } else { 19_000 + 3000 * rounded }
   total += 6000 * tags
-  total
+  total + 10_000 + 5000 + 7500 * finishes
 }
 
 fn picked(picks: Picks, keys: Str) -> Int { keys.words().list().count(key => picks.has(key)) }
