@@ -5,7 +5,7 @@ import json { Json }
 import keys
 import sql { Row }
 import server/auth
-import server/http { Staff }
+import server/http { MaybeStaff, SignedIn, Staff }
 import server/tables
 import server/verbs
 
@@ -17,10 +17,16 @@ pub type Role = customer | estimator | manager
 pub Role is Json
 pub Role is Row
 
-const manager_rank = 2
-expect manager_rank == Int(Role.manager)
+pub check Manager { staff: Staff<Text> }
 
-pub type Manager = verbs.HasRole<Text, manager_rank>
+pub Manager is verbs.Caller<Text> {
+  checks = ["manager"]
+  role = Int(Role.manager)
+
+  fn admit(take by: Staff<Text>, _given: (), edit _tx: verbs.NoDatabase) -> Manager {
+    Manager { staff: by }
+  }
+}
 
 // The migration that creates the accounts adds this one, which is a manager.
 const admin_id: Str = "1"
@@ -34,13 +40,17 @@ pub fn sign_in(request: http.SignInRequest, admin_token: keys.Key) -> auth.SignI
   }
 
   if proof is not none {
-    return auth.by_proof_lookup(proof, _ => :found(copy admin_id, manager_rank))
+    return auth.by_proof_lookup(proof, _ => :found(copy admin_id, Int(Role.manager)))
   }
 
   auth.by_hash(request.bearer(), hash => {
     owner = Accounts.whole().find_by_token<TokenOwner>("token_hash", hash) else return :unknown
     :found("{owner.id}", Int(owner.role))
   })
+}
+
+pub fn account_id(staff: Staff<Text>) -> Int {
+  http.caller_of_staff(staff).id.to_int() else panic("sign_in only returns numbers")
 }
 
 // ## Accounts
@@ -55,3 +65,51 @@ Accounts is tables.Shared {
 pub fn accounts_to_manage(_: Manager) -> sql.Writable<Accounts, sql.Everyone> { Accounts.rows() }
 
 pub fn accounts(_: Staff<Text>) -> sql.Rows<Accounts> { Accounts.rows().read_only() }
+
+// ## Estimates
+// An estimate belongs to its customer, and so does everything under it.
+
+pub type Estimates {}
+
+Estimates is tables.OfMember {
+  name = "estimate"
+  member_column = "customer_id"
+}
+
+pub type Revisions {}
+
+Revisions is tables.OfParent {
+  Parent = Estimates
+  name = "revision"
+  parent_column = "estimate_id"
+}
+
+// The estimates that a caller may read, which for staff is all of them.
+pub type Reach { rows: sql.Rows<Estimates>, parents: sql.Parents<Estimates> }
+
+pub fn reach(user: MaybeStaff<Text>) -> Reach {
+  if user.staff is some(staff) { staff_reach(staff) } else { own_reach(user.caller) }
+}
+
+fn staff_reach(staff: Staff<Text>) -> Reach {
+  Reach {
+    rows: estimates_to_edit(staff).read_only(),
+    parents: estimates_to_edit(staff).as_parents(),
+  }
+}
+
+fn own_reach(caller: SignedIn<Text>) -> Reach {
+  Reach { rows: Estimates.readable(caller.owner()), parents: Estimates.as_parents(caller.owner()) }
+}
+
+pub fn Reach.estimates(self) -> sql.Rows<Estimates> { @rows }
+
+pub fn Reach.revisions(self) -> sql.Rows<Revisions> { Revisions.under(@parents).readable() }
+
+pub fn estimates_to_edit(staff: Staff<Text>) -> sql.Writable<Estimates, sql.Everyone> {
+  Estimates.whole().for_staff(staff)
+}
+
+pub fn revisions_to_add(staff: Staff<Text>) -> sql.Writable<Revisions, sql.Children> {
+  Revisions.under(staff_reach(staff).parents).writable()
+}

@@ -22,5 +22,23 @@ pub Migrations is db.Schema {
         insert into account (name, role) values ('admin', 'manager')
         """,
     ),
+    db.step(
+      "create_estimate",
+      """
+        create table estimate (
+          id bigserial primary key,
+          customer_id bigint not null references account,
+          revision bigint not null);
+        create index estimate_by_customer on estimate (customer_id, id);
+        create table revision (
+          estimate_id bigint not null references estimate,
+          number bigint not null,
+          title text not null,
+          author_id bigint not null references account,
+          created_at timestamptz not null default now(),
+          offer jsonb not null,
+          primary key (estimate_id, number))
+        """,
+    ),
   ]
 }

@@ -1,8 +1,10 @@
 // These tests run the real server beside an empty database, on a simulated network and clock.
+import json
 import server/db { Schema }
 import server/scenarios { anonymous }
 import server/test_db
-import ./scene { admin, join }
+import ./samples { folders_json }
+import ./scene { add_estimate, admin, join }
 
 with scenarios
 with Keys, KeyChecks = scene.fake_keys()
@@ -40,5 +42,50 @@ test "a new token ends the last one" {
     expect admin().post("/accounts/{id}/token", "").status() == 201
     expect eve.get("/accounts").status() == 401
     expect admin().post("/accounts/99/token", "").status() == 404
+  })
+}
+
+// ## Estimates
+
+test "an estimator writes an estimate, and only its customer and staff read it" {
+  with_server(() => {
+    (ann_id, ann) = join("ann", :customer)
+    (_, bo) = join("bo", :customer)
+    (eve_id, eve) = join("eve", :estimator)
+    expect add_estimate(ann_id, by: ann).status() == 403
+    expect add_estimate(ann_id, by: eve).body == `{"id":1,"revision":1}`
+
+    for client in [ann, eve, admin()] {
+      shown = client.get("/estimates/1")
+      expect shown.json_at("offer") == json.encode(samples.folders())
+      expect shown.int_at("revision") == 1 and shown.int_at("author_id") == eve_id
+      expect client.get("/estimates").json_at("items")
+        == `[{"id":1,"customer_id":2,"revision":1,"title":"Press kit"}]`
+    }
+
+    expect bo.get("/estimates/1").status() == 404
+    expect bo.get("/estimates").int_at("items.size") == 0
+  })
+}
+
+test "an estimate with a mistake isn't saved, and the reply says what's wrong" {
+  with_server(() => {
+    (ann_id, _) = join("ann", :customer)
+    refused = add_estimate(ann_id, folders_json.replace(`"key": "gloss"`, `"key": "silk"`))
+    expect refused.status() == 422 and refused.text_at("code") == "invalid_offer"
+    expect refused.int_at("problems.size") == 2
+    expect refused.json_at("problems.0")
+      == `{"field":"foil.requires.gloss","reason":"isn't an alternative"}`
+
+    negative = add_estimate(ann_id, folders_json.replace("7500", "-1"))
+    expect negative.status() == 400
+    expect negative.text_at("problems.0.field") == "offer.setups[2].cents"
+    expect add_estimate(ann_id, folders_json.replace("Kraft", `\u0000`)).status() == 400
+    expect add_estimate(ann_id, folders_json.replace("requires", "require")).status() == 400
+    for id in [1, 99] {
+      expect add_estimate(id).text_at("problems.0.field") == "customer_id"
+    }
+
+    expect test_db.rows("select id from estimate").is_empty()
   })
 }

@@ -20,7 +20,7 @@ type Pieces = List<Piece> where 1 <= it.size <= 100
 type Setups = List<Setup> where it.size <= 100
 
 pub data Offer { pieces: Pieces, setups: Setups = [] }
-pub Offer is Json
+pub Offer is Json { is_saved = true }
 
 // One printed thing, such as a folder. A customer may leave out an optional piece.
 pub data Piece {

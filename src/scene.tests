@@ -1,8 +1,9 @@
 // Helpers for tests that run the real server beside an empty database.
 import json
 import keys { FakeKeys }
-import server/scenarios { TestClient, as_user }
+import server/scenarios { Reply, TestClient, as_user }
 import ./access { Role }
+import ./samples { folders_json }
 
 const admin_token: Str = "the admin's token for tests"
 
@@ -25,4 +26,18 @@ pub fn new_account(name: Str, role: Role) -> Text {
 pub fn join(name: Str, role: Role) -> (Int, TestClient) {
   id = admin().post("/accounts", new_account(name, role)).int_at("id")
   (id, with_token(name, admin().post("/accounts/{id}/token", "").text_at("token")))
+}
+
+pub fn add_estimate(
+  customer_id: Int,
+  offer: Str = folders_json,
+  title: Str = "Press kit",
+  by: TestClient = admin(),
+) -> Reply {
+  by.post(
+    "/estimates",
+    """
+      \{"customer_id": {customer_id}, "title": {json.quote(title)}, "offer": {offer}}
+      """,
+  )
 }

@@ -1,0 +1,25 @@
+// The refusals that are this service's own, and how every failure is sent.
+import error { Error, Problem }
+import json { Json }
+import server/http
+
+pub fn invalid_offer(take problems: List<Problem>) -> Error {
+  error.with_problems(error.new(422, "The offer has mistakes.", code: "invalid_offer"), problems)
+}
+
+data ProblemView { field: Text, reason: Text }
+data ErrorView is Json { error: Text, code: Text?, problems: List<ProblemView> }
+
+// This is the library's usual reply, with a list of all that's wrong with the input.
+pub fn respond(request: http.Request, failure: Error) -> http.Response {
+  problems =
+    failure.problems().map(each => ProblemView { field: each.field, reason: "{each.reason}" })
+  if problems.is_empty() { return http.json_errors(request, failure) }
+
+  code: Text? = if failure.code.is_empty() { none } else { failure.code }
+  http.json(failure.status, json.encode(ErrorView {
+    error: "{failure.public_message()}",
+    code,
+    problems,
+  }))
+}

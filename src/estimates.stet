@@ -1,0 +1,94 @@
+// Staff write estimates, and customers read their own. An edit adds a revision and leaves the
+// earlier ones as they were.
+import error
+import format
+import json { Json }
+import sql { Row }
+import server/db { Page, Tx }
+import server/http { Created, MaybeStaff, Staff }
+import server/owned
+import server/row
+import server/verbs { Verbs }
+import ./access { Reach }
+import ./errors
+import ./offer { Name, Offer }
+import ./offer_check
+
+pub fn add_routes(edit router: http.Router<Text>) {
+  router.with(http.Options { max_body: 4 << 20, cpu: 2s }, group => {
+    group.change("POST /estimates", add_estimate)
+  })
+
+  router.read("GET /estimates", list_estimates)
+  router.query("GET /estimates/:id", show_estimate)
+}
+
+pub data Estimate { id: Int, customer_id: Int, revision: Int }
+pub Estimate is Row
+
+pub data Revision { title: Text, author_id: Int, created_at: Moment, offer: json.AsText<Offer> }
+pub Revision is Json
+pub Revision is Row
+
+pub fn find_revision(edit tx: Tx, reach: Reach, id: Int, number: Int) -> Revision? {
+  tx.one<Revision>("""
+    select title, author_id, created_at, offer from {reach.revisions()}
+    where estimate_id = {id} and number = {number}
+    """)
+}
+
+// ## Writing
+
+data NewEstimate is Json { customer_id: Int, title: Name, offer: Offer }
+data Saved is Json, Row { id: Int, revision: Int }
+
+fn add_estimate(staff: Staff<Text>, edit tx: Tx, new: NewEstimate) -> Created<Saved> {
+  customer = tx.one<Int>(
+    "select id from {access.accounts(staff)} where id = {new.customer_id} and role = 'customer'"
+  )
+  customer_id = error.check_field("customer_id", customer, "isn't a customer's")
+
+  saved = row.required(tx.execute_one<Saved>("""
+    insert into {access.estimates_to_edit(staff)} (customer_id, revision) values ({customer_id}, 1)
+    returning id, revision
+    """))
+
+  add_revision(staff, edit tx, saved, new.title, new.offer)
+  Created(saved)
+}
+
+// Every offer is saved here, so every saved offer has been checked.
+fn add_revision(staff: Staff<Text>, edit tx: Tx, saved: Saved, title: Str, offered: Offer) {
+  problems = offer_check.problems(offered)
+  if not problems.is_empty() { fail errors.invalid_offer(problems) }
+
+  tx.execute("""
+    insert into {access.revisions_to_add(staff).under_parent(saved.id)}
+      (number, title, author_id, offer)
+    values ({saved.revision}, {title}, {access.account_id(staff)}, {json.AsText(offered)})
+    """)
+}
+
+// ## Reading
+
+data Summary is Json, Row { id: Int, customer_id: Int, revision: Int, title: Text }
+
+fn list_estimates(user: MaybeStaff<Text>, paging: owned.Wanted<100>) -> Page<Summary> {
+  reach = access.reach(user)
+  rows: sql.Rows<Summary> = """
+    select estimate.id, estimate.customer_id, estimate.revision, revision.title
+    from {reach.estimates()} join {reach.revisions()}
+      on revision.estimate_id = estimate.id and revision.number = estimate.revision
+    """
+
+  db.page<Summary>(rows, "id", paging.page())
+}
+
+data EstimateView is Json { estimate: format.Flat<Estimate>, content: format.Flat<Revision> }
+
+fn show_estimate(user: MaybeStaff<Text>, edit tx: Tx, id: Int) -> EstimateView {
+  reach = access.reach(user)
+  estimate = error.found(tx.find<Estimate>(reach.estimates(), id))
+  content = row.required(find_revision(edit tx, reach, id, estimate.revision))
+  EstimateView { estimate: format.Flat(estimate), content: format.Flat(content) }
+}
