@@ -1,5 +1,6 @@
 // The tables, and the rules that the database keeps.
 import server/db
+import server/db_rules
 import server/idempotency_sql
 
 pub type Migrations {}
@@ -40,5 +41,7 @@ pub Migrations is db.Schema {
           primary key (estimate_id, number))
         """,
     ),
+    db_rules.on_update("revision_is_final", "revision", "false"),
+    db_rules.on_delete("revision_is_kept", "revision", "false"),
   ]
 }

@@ -17,10 +17,12 @@ import ./offer_check
 pub fn add_routes(edit router: http.Router<Text>) {
   router.with(http.Options { max_body: 4 << 20, cpu: 2s }, group => {
     group.change("POST /estimates", add_estimate)
+    group.change("PUT /estimates/:id", revise)
   })
 
   router.read("GET /estimates", list_estimates)
   router.query("GET /estimates/:id", show_estimate)
+  router.query("GET /estimates/:id/revisions/:number", show_revision)
 }
 
 pub data Estimate { id: Int, customer_id: Int, revision: Int }
@@ -57,6 +59,20 @@ fn add_estimate(staff: Staff<Text>, edit tx: Tx, new: NewEstimate) -> Created<Sa
   Created(saved)
 }
 
+// `revision` is the one that was edited, so that one estimator can't undo another's edit unawares.
+data Edit is Json { revision: Int, title: Name, offer: Offer }
+
+fn revise(staff: Staff<Text>, edit tx: Tx, id: Int, edited: Edit) -> Saved {
+  estimates = access.estimates_to_edit(staff)
+  estimate = error.found(tx.find_for_update<Estimate>(estimates, id))
+  if edited.revision != estimate.revision { fail errors.stale_revision(estimate.revision) }
+
+  saved = Saved { id, revision: estimate.revision + 1 }
+  add_revision(staff, edit tx, saved, edited.title, edited.offer)
+  tx.must_change("update {estimates} set revision = {saved.revision} where id = {id}")
+  saved
+}
+
 // Every offer is saved here, so every saved offer has been checked.
 fn add_revision(staff: Staff<Text>, edit tx: Tx, saved: Saved, title: Str, offered: Offer) {
   problems = offer_check.problems(offered)
@@ -91,4 +107,8 @@ fn show_estimate(user: MaybeStaff<Text>, edit tx: Tx, id: Int) -> EstimateView {
   estimate = error.found(tx.find<Estimate>(reach.estimates(), id))
   content = row.required(find_revision(edit tx, reach, id, estimate.revision))
   EstimateView { estimate: format.Flat(estimate), content: format.Flat(content) }
+}
+
+fn show_revision(user: MaybeStaff<Text>, edit tx: Tx, id: Int, number: Int) -> Revision {
+  error.found(find_revision(edit tx, access.reach(user), id, number))
 }

@@ -1,10 +1,11 @@
 // These tests run the real server beside an empty database, on a simulated network and clock.
 import json
+import tasks
 import server/db { Schema }
-import server/scenarios { anonymous }
+import server/scenarios { TestClient, anonymous }
 import server/test_db
 import ./samples { folders_json }
-import ./scene { add_estimate, admin, join }
+import ./scene { add_estimate, admin, join, revise }
 
 with scenarios
 with Keys, KeyChecks = scene.fake_keys()
@@ -87,5 +88,38 @@ test "an estimate with a mistake isn't saved, and the reply says what's wrong" {
     }
 
     expect test_db.rows("select id from estimate").is_empty()
+  })
+}
+
+// Returns Ann, who has the sample as estimate 1.
+fn ann_with_estimate() -> TestClient {
+  (id, ann) = join("ann", :customer)
+  expect add_estimate(id).int_at("id") == 1
+  ann
+}
+
+const dearer_die = folders_json.replace(`"cents": 10000`, `"cents": 20000`)
+
+test "an edit adds a revision, and keeps the last" {
+  with_server(() => {
+    ann = ann_with_estimate()
+    expect revise(1, 1, folders_json.replace(`"key": "ink"`, `"key": "die"`)).status() == 422
+    expect revise(1, 1, dearer_die, "Dearer kit").int_at("revision") == 2
+    expect ann.get("/estimates").text_at("items.0.title") == "Dearer kit"
+    expect ann.get("/estimates/1").int_at("offer.setups.0.cents") == 20_000
+    expect ann.get("/estimates/1/revisions/1").int_at("offer.setups.0.cents") == 10_000
+    expect ann.get("/estimates/1/revisions/3").status() == 404
+    expect ann.put("/estimates/1", "\{}").status() == 403
+    expect revise(2, 1, dearer_die).status() == 404
+  })
+}
+
+test "of two edits to the same revision, one is refused" {
+  with_server(() => {
+    ann = ann_with_estimate()
+    statuses = tasks.map_index(2, i => revise(1, 1, dearer_die, "Edit {i}").status())
+    expect statuses.sorted() == [200, 409]
+    expect ann.get("/estimates/1").text_at("title")
+      == if statuses[0] == 200 { "Edit 0" } else { "Edit 1" }
   })
 }

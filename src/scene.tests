@@ -41,3 +41,12 @@ pub fn add_estimate(
       """,
   )
 }
+
+pub fn revise(id: Int, revision: Int, offer: Str, title: Str = "Press kit") -> Reply {
+  admin().put(
+    "/estimates/{id}",
+    """
+      \{"revision": {revision}, "title": {json.quote(title)}, "offer": {offer}}
+      """,
+  )
+}
