@@ -7,6 +7,10 @@ pub fn invalid_offer(take problems: List<Problem>) -> Error {
   error.with_problems(error.new(422, "The offer has mistakes.", code: "invalid_offer"), problems)
 }
 
+pub fn invalid_picks(take problems: List<Problem>) -> Error {
+  error.with_problems(error.new(422, "That can't be ordered.", code: "invalid_picks"), problems)
+}
+
 pub fn stale_revision(latest: Int) -> Error {
   error.conflict("The estimate is at revision {latest}.", code: "stale_revision")
 }

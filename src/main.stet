@@ -13,10 +13,12 @@ import ./accounts
 import ./database
 import ./errors
 import ./estimates
+import ./ordering
 
 fn add_routes(edit router: http.Router<Text>) {
   accounts.add_routes(edit router)
   estimates.add_routes(edit router)
+  ordering.add_routes(edit router)
   router.health("/healthz", () => true)
 }
 

@@ -5,7 +5,7 @@ import server/db { Schema }
 import server/scenarios { TestClient, anonymous }
 import server/test_db
 import ./samples { folders_json }
-import ./scene { add_estimate, admin, join, revise }
+import ./scene { add_estimate, admin, join, order_of, revise }
 
 with scenarios
 with Keys, KeyChecks = scene.fake_keys()
@@ -121,5 +121,25 @@ test "of two edits to the same revision, one is refused" {
     expect statuses.sorted() == [200, 409]
     expect ann.get("/estimates/1").text_at("title")
       == if statuses[0] == 200 { "Edit 0" } else { "Edit 1" }
+  })
+}
+
+// ## Orders
+
+const plain: Str = "folder-500 matte insert-1000 square"
+const fancy: Str = "folder-500 gloss foil insert-2000 round tag-250 kraft"
+
+test "a preview prices the picks, or says what's wrong with them" {
+  with_server(() => {
+    ann = ann_with_estimate()
+    expect ann.post("/estimates/1/preview", order_of(plain)).int_at("total_cents") == 50_500
+    expect admin().post("/estimates/1/preview", order_of(fancy)).int_at("total_cents") == 82_500
+
+    refused = ann.post("/estimates/1/preview", order_of("{plain} foil"))
+    expect refused.status() == 422 and refused.text_at("code") == "invalid_picks"
+    expect refused.json_at("problems")
+      == `[{"field":"foil.requires.gloss","reason":"isn't picked"}]`
+    expect ann.post("/estimates/1/preview", order_of(plain, 2)).text_at("code") == "stale_revision"
+    expect join("bo", :customer).1.post("/estimates/1/preview", order_of(plain)).status() == 404
   })
 }

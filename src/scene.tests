@@ -50,3 +50,7 @@ pub fn revise(id: Int, revision: Int, offer: Str, title: Str = "Press kit") -> R
       """,
   )
 }
+
+pub fn order_of(keys: Str, revision: Int = 1) -> Text {
+  json.object().put("revision", revision).put("picks", samples.picks(keys).keys()).finish()
+}
