@@ -1,6 +1,7 @@
 // Who is calling, and which rows they may reach. A statement takes each table from one of these
 // functions, so a handler can't forget whose rows they are.
 
+import error
 import json { Json }
 import keys
 import sql { Row }
@@ -25,6 +26,17 @@ pub Manager is verbs.Caller<Text> {
 
   fn admit(take by: Staff<Text>, _given: (), edit _tx: verbs.NoDatabase) -> Manager {
     Manager { staff: by }
+  }
+}
+
+pub check Customer { caller: SignedIn<Text> }
+
+pub Customer is verbs.Caller<Text> {
+  checks = ["customer"]
+
+  fn admit(take by: SignedIn<Text>, _given: (), edit _tx: verbs.NoDatabase) -> Customer {
+    if by.role != Int(Role.customer) { fail error.forbidden() }
+    Customer { caller: by }
   }
 }
 
@@ -91,6 +103,8 @@ pub fn reach(user: MaybeStaff<Text>) -> Reach {
   if user.staff is some(staff) { staff_reach(staff) } else { own_reach(user.caller) }
 }
 
+pub fn Customer.reach(self) -> Reach { own_reach(@caller) }
+
 fn staff_reach(staff: Staff<Text>) -> Reach {
   Reach {
     rows: estimates_to_edit(staff).read_only(),
@@ -112,4 +126,40 @@ pub fn estimates_to_edit(staff: Staff<Text>) -> sql.Writable<Estimates, sql.Ever
 
 pub fn revisions_to_add(staff: Staff<Text>) -> sql.Writable<Revisions, sql.Children> {
   Revisions.under(staff_reach(staff).parents).writable()
+}
+
+pub fn Customer.estimates_to_lock(self) -> sql.Writable<Estimates> {
+  Estimates.writable(@caller.owner())
+}
+
+// ## Jobs
+
+pub type Jobs {}
+
+Jobs is tables.OfParent {
+  Parent = Estimates
+  name = "job"
+  parent_column = "estimate_id"
+}
+
+pub type Lines {}
+
+Lines is tables.OfParent {
+  Parent = Jobs
+  name = "job_line"
+  parent_column = "job_id"
+}
+
+fn Reach.job_parents(self) -> sql.Parents<Jobs> { Jobs.under(@parents).as_parents() }
+
+pub fn Reach.jobs(self) -> sql.Rows<Jobs> { Jobs.under(@parents).readable() }
+
+pub fn Reach.lines(self) -> sql.Rows<Lines> { Lines.under(@job_parents()).readable() }
+
+pub fn Customer.jobs_to_add(self) -> sql.Writable<Jobs, sql.Children> {
+  Jobs.under(@reach().parents).writable()
+}
+
+pub fn Customer.lines_to_add(self) -> sql.Writable<Lines, sql.Children> {
+  Lines.under(@reach().job_parents()).writable()
 }

@@ -43,5 +43,47 @@ pub Migrations is db.Schema {
     ),
     db_rules.on_update("revision_is_final", "revision", "false"),
     db_rules.on_delete("revision_is_kept", "revision", "false"),
+    db.step(
+      "create_job",
+      """
+        create table job (
+          id bigserial primary key,
+          estimate_id bigint not null references estimate,
+          revision bigint not null,
+          title text not null,
+          total_cents bigint not null,
+          line_count bigint not null,
+          created_at timestamptz not null default now(),
+          constraint one_job_per_estimate unique (estimate_id),
+          foreign key (estimate_id, revision) references revision);
+        create table job_line (
+          job_id bigint not null references job,
+          number bigint not null,
+          piece text not null,
+          kind text not null,
+          source text not null,
+          name text not null,
+          quantity bigint not null,
+          cents bigint not null check (cents >= 0),
+          requires text[] not null,
+          needed_by text[] not null,
+          primary key (job_id, number),
+          constraint copied_once unique (job_id, source, piece))
+        """,
+    ),
+    db_rules.on_update("job_is_final", "job", "false"),
+    db_rules.on_delete("job_is_kept", "job", "false"),
+    db_rules.on_update("job_line_is_final", "job_line", "false"),
+    db_rules.on_delete("job_line_is_kept", "job_line", "false"),
+
+    // The count stops a line from being added later, even one that costs nothing.
+    db_rules.always(
+      "job_adds_up",
+      "job",
+      """
+        total_cents = (select coalesce(sum(cents), 0) from job_line where job_id = job.id)
+        and line_count = (select count(*) from job_line where job_id = job.id)
+        """,
+    ),
   ]
 }

@@ -15,6 +15,10 @@ pub fn stale_revision(latest: Int) -> Error {
   error.conflict("The estimate is at revision {latest}.", code: "stale_revision")
 }
 
+pub fn already_ordered(job_id: Int) -> Error {
+  error.conflict("The estimate has become job {job_id}.", code: "already_ordered")
+}
+
 data ProblemView { field: Text, reason: Text }
 data ErrorView is Json { error: Text, code: Text?, problems: List<ProblemView> }
 

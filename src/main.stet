@@ -13,12 +13,14 @@ import ./accounts
 import ./database
 import ./errors
 import ./estimates
+import ./jobs
 import ./ordering
 
 fn add_routes(edit router: http.Router<Text>) {
   accounts.add_routes(edit router)
   estimates.add_routes(edit router)
   ordering.add_routes(edit router)
+  jobs.add_routes(edit router)
   router.health("/healthz", () => true)
 }
 

@@ -2,8 +2,9 @@
 import json
 import tasks
 import server/db { Schema }
-import server/scenarios { TestClient, anonymous }
+import server/scenarios { Reply, TestClient, anonymous }
 import server/test_db
+import ./planning
 import ./samples { folders_json }
 import ./scene { add_estimate, admin, join, order_of, revise }
 
@@ -141,5 +142,64 @@ test "a preview prices the picks, or says what's wrong with them" {
       == `[{"field":"foil.requires.gloss","reason":"isn't picked"}]`
     expect ann.post("/estimates/1/preview", order_of(plain, 2)).text_at("code") == "stale_revision"
     expect join("bo", :customer).1.post("/estimates/1/preview", order_of(plain)).status() == 404
+  })
+}
+
+fn order(client: TestClient, keys: Str, revision: Int = 1, id: Int = 1) -> Reply {
+  client.post("/estimates/{id}/job", order_of(keys, revision))
+}
+
+fn lines_in(reply: Reply) -> List<planning.Line> {
+  json.decode<List<planning.Line>>(reply.json_at("lines"))
+}
+
+test "an order saves the lines that were planned and previewed" {
+  with_server(() => {
+    ann = ann_with_estimate()
+    planned = planning.plan(samples.folders(), samples.picks(fancy))
+    expect lines_in(ann.post("/estimates/1/preview", order_of(fancy))) == planned
+    expect order(ann, fancy).body == `{"id":1,"total_cents":82500}`
+
+    job = ann.get("/jobs/1")
+    expect lines_in(job) == planned and job.int_at("lines.0.number") == 1
+    expect job.int_at("total_cents") == 82_500 and job.text_at("title") == "Press kit"
+    expect admin().get("/jobs/1").body == job.body
+    expect ann.get("/jobs?estimate_id=1").int_at("items.0.id") == 1
+    expect ann.get("/jobs?estimate_id=2").int_at("items.size") == 0
+  })
+}
+
+test "only its customer orders from an estimate, with valid picks, and only once" {
+  with_server(() => {
+    ann = ann_with_estimate()
+    (_, bo) = join("bo", :customer)
+    expect order(bo, plain).status() == 404 and order(admin(), plain).status() == 403
+    expect order(ann, "{plain} gloss").text_at("problems.0.field") == "folder-paper"
+    expect ann.get("/jobs").int_at("items.size") == 0
+
+    expect order(ann, plain).status() == 201
+    expect order(ann, fancy).text_at("code") == "already_ordered"
+    expect bo.get("/jobs/1").status() == 404 and bo.get("/jobs").int_at("items.size") == 0
+  })
+}
+
+test "an order is refused if the estimate has changed since the customer saw it" {
+  with_server(() => {
+    ann = ann_with_estimate()
+    expect revise(1, 1, dearer_die).status() == 200
+    expect order(ann, plain).text_at("code") == "stale_revision"
+    expect order(ann, plain, revision: 2).int_at("total_cents") == 60_500
+    expect ann.get("/jobs/1").int_at("revision") == 2
+  })
+}
+
+test "later edits never alter the job, or allow a second" {
+  with_server(() => {
+    ann = ann_with_estimate()
+    expect order(ann, fancy).status() == 201
+    before = ann.get("/jobs/1").body
+    expect revise(1, 1, dearer_die.replace("foil", "varnish"), "Another kit").status() == 200
+    expect ann.get("/jobs/1").body == before
+    expect order(ann, plain, revision: 2).text_at("code") == "already_ordered"
   })
 }

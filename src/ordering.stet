@@ -1,19 +1,21 @@
-// A customer tries out picks from an estimate.
+// A customer tries out picks from an estimate, and then orders them, which makes the job.
 import error
 import json { Json }
 import server/db { Tx }
-import server/http { MaybeStaff }
+import server/http { Created, MaybeStaff }
 import server/row
 import server/verbs { Verbs }
-import ./access { Reach }
+import ./access { Customer, Reach }
 import ./errors
-import ./estimates { Estimate }
-import ./offer { Offer, RecordKey }
+import ./estimates { Estimate, Revision }
+import ./jobs
+import ./offer { RecordKey }
 import ./planning { Line }
 
 pub fn add_routes(edit router: http.Router<Text>) {
   router.with(http.Options { max_body: 256 << 10, cpu: 2s }, group => {
     group.query("POST /estimates/:id/preview", preview)
+    group.change("POST /estimates/:id/job", place_order)
   })
 }
 
@@ -25,17 +27,32 @@ data Preview is Json { total_cents: Int, lines: List<Line> }
 fn preview(user: MaybeStaff<Text>, edit tx: Tx, id: Int, order: Order) -> Preview {
   reach = access.reach(user)
   estimate = error.found(tx.find<Estimate>(reach.estimates(), id))
-  lines = plan(current_offer(edit tx, reach, estimate, order), order)
-  Preview { total_cents: lines.sum(line => line.cents), lines }
+  lines = plan(revision_seen(edit tx, reach, estimate, order), order)
+  Preview { total_cents: planning.total_cents(lines), lines }
 }
 
-fn current_offer(edit tx: Tx, reach: Reach, estimate: Estimate, order: Order) -> Offer {
+data Placed is Json { id: Int, total_cents: Int }
+
+fn place_order(customer: Customer, edit tx: Tx, id: Int, order: Order) -> Created<Placed> {
+  // An edit takes the same lock, so the revision stays the latest until the job is saved.
+  estimate = error.found(tx.find_for_update<Estimate>(customer.estimates_to_lock(), id))
+  reach = customer.reach()
+  if tx.one<Int>("select id from {reach.jobs()} where estimate_id = {id}") is some(job_id) {
+    fail errors.already_ordered(job_id)
+  }
+
+  revision = revision_seen(edit tx, reach, estimate, order)
+  job = jobs.add(edit tx, customer, estimate, revision.title, plan(revision, order))
+  Created(Placed { id: job.id, total_cents: job.total_cents })
+}
+
+fn revision_seen(edit tx: Tx, reach: Reach, estimate: Estimate, order: Order) -> Revision {
   if order.revision != estimate.revision { fail errors.stale_revision(estimate.revision) }
-  row.required(estimates.find_revision(edit tx, reach, estimate.id, order.revision)).offer.value
+  row.required(estimates.find_revision(edit tx, reach, estimate.id, order.revision))
 }
 
-fn plan(offered: Offer, order: Order) -> List<Line> {
-  planning.plan(offered, Set.of(order.picks)) catch invalid {
+fn plan(revision: Revision, order: Order) -> List<Line> {
+  planning.plan(revision.offer.value, Set.of(order.picks)) catch invalid {
     fail errors.invalid_picks(invalid.problems)
   }
 }

@@ -129,6 +129,8 @@ pub fn plan(offered: Offer, picks: Picks) -> List<Line> {
   work + portions
 }
 
+pub fn total_cents(lines: [Line]) -> Int { lines.sum(line => line.cents) }
+
 fn prune(offered: Offer, picks: Picks) -> List<Line> {
   proved require picking.is_valid(offered, picks)
   claim every kind: LineKind, key: Text {
