@@ -1,8 +1,9 @@
 // These tests run the real server beside an empty database, on a simulated network and clock.
 import json
+import sql
 import tasks
 import server/db { Schema }
-import server/scenarios { Reply, TestClient, anonymous }
+import server/scenarios { Reply, TestClient, anonymous, wait }
 import server/test_db
 import ./planning
 import ./samples { folders_json }
@@ -202,4 +203,94 @@ test "later edits never alter the job, or allow a second" {
     expect ann.get("/jobs/1").body == before
     expect order(ann, plain, revision: 2).text_at("code") == "already_ordered"
   })
+}
+
+// ## Races and failures
+
+test "of several orders at once, exactly one becomes the job" {
+  with_server(() => {
+    ann = ann_with_estimate()
+    keys = [plain, fancy, "{plain} emboss"[..]]
+    statuses = tasks.map_index(3, i => order(ann, keys[i]).status())
+    expect statuses.sorted() == [201, 409, 409]
+
+    winner = statuses.find(201) else panic("one succeeded")
+    id = ann.get("/jobs").int_at("items.0.id")
+    expect lines_in(ann.get("/jobs/{id}"))
+      == planning.plan(samples.folders(), samples.picks(keys[winner]))
+  })
+}
+
+test "an order that races an edit gets the old price or is refused" {
+  with_server(() => {
+    ann = ann_with_estimate()
+    delays = [10ms, each(0ms, 9ms, 10ms, 11ms, 20ms)]
+    replies = tasks.map_index(2, i => {
+      wait(delays[i])
+      if i == 0 { order(ann, plain) } else { revise(1, 1, dearer_die) }
+    })
+
+    expect replies[1].status() == 200
+    listed = ann.get("/jobs")
+    if replies[0].status() == 201 {
+      expect listed.int_at("items.0.total_cents") == 50_500
+    } else {
+      expect replies[0].text_at("code") == "stale_revision" and listed.int_at("items.size") == 0
+    }
+  })
+}
+
+test "whatever fails during an order, a retry leaves one whole job" {
+  set_time_limit(5m)
+  with_server(() => {
+    ann = ann_with_estimate()
+    retrying = ann.with_header("idempotency-key", "order-1")
+    _ = simulate(() => order(retrying, fancy))
+    id = order(retrying, fancy).int_at("id")
+    expect ann.get("/jobs").int_at("items.size") == 1
+    expect lines_in(ann.get("/jobs/{id}")) == planning.plan(samples.folders(), samples.picks(fancy))
+  })
+}
+
+test "the database refuses any change to a job, or to the revision that it came from" {
+  with_server(() => {
+    ann = ann_with_estimate()
+    expect order(ann, plain).status() == 201
+    before = ann.get("/jobs/1").body
+    expect revise(1, 1, dearer_die).status() == 200
+
+    with db.Pool = db.new_pool(), db.Db = test_db.of_scene() {
+      expect refusal("update job set title = 'Other'") == "job_is_final"
+      expect refusal("update job_line set name = 'Other'") == "job_line_is_final"
+      expect refusal("delete from job_line where cents = 0") == "job_line_is_kept"
+      expect refusal("with gone as (delete from job_line) delete from job") == "job_is_kept"
+      expect refusal("""
+        insert into job_line
+        select job_id, 99, piece, kind, 'extra', name, quantity, 0, requires, needed_by
+        from job_line where number = 1
+        """)
+        == "job_adds_up"
+      expect refusal("""
+        insert into job (estimate_id, revision, title, total_cents, line_count)
+        values (1, 1, 'Again', 0, 0)
+        """)
+        == "one_job_per_estimate"
+      expect refusal("update revision set title = 'Other'") == "revision_is_final"
+      expect refusal("delete from revision where number = 2") == "revision_is_kept"
+    }
+
+    expect ann.get("/jobs/1").body == before
+  })
+}
+
+// Returns the name of the rule that refuses the statement.
+fn refusal(statement: sql.Statement) -> Text {
+  db.transaction(tx => tx.execute(statement)) catch e {
+    return match e.cause {
+      :duplicate(name) => name
+      else => "{e}".trim_prefix("it broke the rule ")
+    }
+  }
+
+  "none"
 }
