@@ -105,6 +105,8 @@ pub fn reach(user: MaybeStaff<Text>) -> Reach {
 
 pub fn Customer.reach(self) -> Reach { own_reach(@caller) }
 
+pub fn Manager.reach(self) -> Reach { staff_reach(@staff) }
+
 fn staff_reach(staff: Staff<Text>) -> Reach {
   Reach {
     rows: estimates_to_edit(staff).read_only(),

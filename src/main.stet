@@ -15,12 +15,14 @@ import ./errors
 import ./estimates
 import ./jobs
 import ./ordering
+import ./tracing
 
 fn add_routes(edit router: http.Router<Text>) {
   accounts.add_routes(edit router)
   estimates.add_routes(edit router)
   ordering.add_routes(edit router)
   jobs.add_routes(edit router)
+  tracing.add_routes(edit router)
   router.health("/healthz", () => true)
 }
 

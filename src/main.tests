@@ -294,3 +294,29 @@ fn refusal(statement: sql.Statement) -> Text {
 
   "none"
 }
+
+// ## Tracing
+
+test "a manager traces every line, even once its record has left the estimate" {
+  with_server(() => {
+    ann = ann_with_estimate()
+    (_, max) = join("max", :manager)
+    expect order(ann, fancy).status() == 201
+    expect revise(1, 1, dearer_die.replace("foil", "varnish")).status() == 200
+
+    lines = lines_in(ann.get("/jobs/1"))
+    for at, line in lines {
+      traced = max.get("/jobs/1/lines/{at + 1}/trace")
+      expect traced.json_at("line") == json.encode(line)
+      expect traced.text_at("source.{line.kind.name}.key") == line.source
+      expect traced.int_at("estimate_id") == 1 and traced.int_at("author_id") == 1
+      expect traced.int_at("revision") == 1 and traced.int_at("latest_revision") == 2
+      if line.source == "die" { expect traced.int_at("source.setup.cents") == 10_000 }
+    }
+
+    expect max.get("/jobs/1/lines/{lines.size + 1}/trace").status() == 404
+    for client in [ann, join("eve", :estimator).1] {
+      expect client.get("/jobs/1/lines/1/trace").status() == 403
+    }
+  })
+}
