@@ -165,3 +165,21 @@ pub fn Customer.jobs_to_add(self) -> sql.Writable<Jobs, sql.Children> {
 pub fn Customer.lines_to_add(self) -> sql.Writable<Lines, sql.Children> {
   Lines.under(@reach().job_parents()).writable()
 }
+
+// ## Decisions
+
+pub type Decisions {}
+
+Decisions is tables.OfParent {
+  Parent = Jobs
+  name = "decision"
+  parent_column = "job_id"
+}
+
+pub fn Manager.decisions(self) -> sql.Rows<Decisions> {
+  Decisions.under(@reach().job_parents()).readable()
+}
+
+pub fn Customer.decisions_to_add(self) -> sql.Writable<Decisions, sql.Children> {
+  Decisions.under(@reach().job_parents()).writable()
+}

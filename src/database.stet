@@ -85,5 +85,18 @@ pub Migrations is db.Schema {
         and line_count = (select count(*) from job_line where job_id = job.id)
         """,
     ),
+    db.step(
+      "create_decision",
+      """
+        create table decision (
+          job_id bigint not null references job,
+          source text not null,
+          kind text not null,
+          name text not null,
+          name_key text not null,
+          outcome text not null,
+          primary key (job_id, source))
+        """,
+    ),
   ]
 }

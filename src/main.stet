@@ -15,6 +15,7 @@ import ./errors
 import ./estimates
 import ./jobs
 import ./ordering
+import ./rejections
 import ./tracing
 
 fn add_routes(edit router: http.Router<Text>) {
@@ -23,6 +24,7 @@ fn add_routes(edit router: http.Router<Text>) {
   ordering.add_routes(edit router)
   jobs.add_routes(edit router)
   tracing.add_routes(edit router)
+  rejections.add_routes(edit router)
   router.health("/healthz", () => true)
 }
 

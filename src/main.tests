@@ -263,7 +263,10 @@ test "the database refuses any change to a job, or to the revision that it came 
       expect refusal("update job set title = 'Other'") == "job_is_final"
       expect refusal("update job_line set name = 'Other'") == "job_line_is_final"
       expect refusal("delete from job_line where cents = 0") == "job_line_is_kept"
-      expect refusal("with gone as (delete from job_line) delete from job") == "job_is_kept"
+      expect refusal("""
+        with lines as (delete from job_line), decisions as (delete from decision) delete from job
+        """)
+        == "job_is_kept"
       expect refusal("""
         insert into job_line
         select job_id, 99, piece, kind, 'extra', name, quantity, 0, requires, needed_by
@@ -318,5 +321,57 @@ test "a manager traces every line, even once its record has left the estimate" {
     for client in [ann, join("eve", :estimator).1] {
       expect client.get("/jobs/1/lines/1/trace").status() == 403
     }
+  })
+}
+
+// ## Rejections
+
+// Returns each option as "name rejected/offered percent piece_declined", from pages of two.
+fn tallies(query: Str) -> List<Text> {
+  var found = List<Text>(), after = ""
+  loop {
+    page = json.parse(admin().get("/reports/rejections?limit=2&after={after}&{query}").body)
+    for item in page.at("items").items() {
+      (rejected, offered) = (item.at("rejected").int(), item.at("offered").int())
+      expect item.at("chosen").int() + rejected == offered
+      (percent, declined) = (item.at("rejected_percent").int(), item.at("piece_declined").int())
+      found.push("{item.at("name").text()} {rejected}/{offered} {percent}% {declined}")
+    }
+
+    after = page.at("next").opt_text() else return found
+  }
+}
+
+test "the report ranks options across estimates by how often they're rejected" {
+  with_server(() => {
+    (ann_id, ann) = join("ann", :customer)
+    for _ in 0..4 { _ = add_estimate(ann_id) }
+    expect tallies("").is_empty()
+
+    _ = order(ann, plain, id: 1)
+    _ = order(ann, "{plain} emboss", id: 2)
+    _ = order(ann, fancy, id: 3)
+
+    // A preview, a refused order and a later edit count for nothing.
+    expect ann.post("/estimates/4/preview", order_of(plain)).status() == 200
+    expect order(ann, "{plain} foil", id: 4).status() == 422
+    expect revise(1, 1, folders_json.replace("Matte cover", "Silk cover")).status() == 200
+
+    // The tag's "gloss cover" is the same paper as the folder's.
+    expect tallies("kind=paper").join(", ")
+      == "Gloss cover 3/4 75% 2, Matte cover 1/3 33% 0, Kraft 0/1 0% 2"
+    expect tallies("kind=quantity").join(", ")
+      == "1000 4/6 67% 0, 2000 2/3 67% 0, 500 0/3 0% 0, 250 0/1 0% 2"
+    expect tallies("min_offered=4").size == 2 and tallies("").size == 11
+    for client in [ann, join("eve", :estimator).1] {
+      expect client.get("/reports/rejections").status() == 403
+    }
+  })
+}
+
+test "an option that has only been in declined pieces hasn't been rejected" {
+  with_server(() => {
+    _ = order(ann_with_estimate(), plain)
+    expect tallies("kind=paper").has("Kraft 0/0 0% 1")
   })
 }

@@ -2,6 +2,7 @@
 // that they share. Each record has a key, by which the others refer to it. The types check each
 // field, and offer_check.stet checks how the records fit together.
 import json { Json }
+import sql { Row }
 
 pub type RecordKey = Text where is_key(it), "must be 1 to 64 of a to z, 0 to 9, - and _"
 
@@ -32,6 +33,7 @@ pub data Piece {
 }
 
 pub type ChoiceKind = quantity | paper | finish | other
+pub ChoiceKind is Row
 
 pub data Choice {
   key: RecordKey,

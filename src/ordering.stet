@@ -11,6 +11,7 @@ import ./estimates { Estimate, Revision }
 import ./jobs
 import ./offer { RecordKey }
 import ./planning { Line }
+import ./rejections
 
 pub fn add_routes(edit router: http.Router<Text>) {
   router.with(http.Options { max_body: 256 << 10, cpu: 2s }, group => {
@@ -43,6 +44,7 @@ fn place_order(customer: Customer, edit tx: Tx, id: Int, order: Order) -> Create
 
   revision = revision_seen(edit tx, reach, estimate, order)
   job = jobs.add(edit tx, customer, estimate, revision.title, plan(revision, order))
+  rejections.record(edit tx, customer, job.id, revision.offer.value, Set.of(order.picks))
   Created(Placed { id: job.id, total_cents: job.total_cents })
 }
 

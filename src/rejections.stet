@@ -1,0 +1,87 @@
+// What customers decided about each alternative, and the managers' report of that. Decisions are
+// saved with the job, but aren't part of it.
+import json { Json }
+import sql { Row }
+import unicode
+import server/db { Page, Tx }
+import server/http
+import server/owned
+import server/verbs { Verbs }
+import ./access { Customer, Manager }
+import ./offer { ChoiceKind, Offer }
+import ./picking { Picks }
+
+pub fn add_routes(edit router: http.Router<Text>) { router.read("GET /reports/rejections", report) }
+
+// Leaving out a whole piece says little about its papers or finishes, so that's counted apart.
+type Outcome = chosen | rejected | piece_declined
+Outcome is Row
+
+// Alternatives are the same option if they have the same `kind` and `name_key`.
+data Decision is Row {
+  source: Text,
+  kind: ChoiceKind,
+  name: Text,
+  name_key: Text,
+  outcome: Outcome,
+}
+
+pub fn record(edit tx: Tx, customer: Customer, job_id: Int, offered: Offer, picks: Picks) {
+  _ = tx.insert_all(customer.decisions_to_add().under_parent(job_id), decisions(offered, picks))
+}
+
+fn decisions(offered: Offer, picks: Picks) -> List<Decision> {
+  var found = List<Decision>()
+  for piece in offered.pieces {
+    if_unpicked: Outcome = if picking.orders(picks, piece) { :rejected } else { :piece_declined }
+    for choice in piece.choices {
+      for alternative in choice.alternatives {
+        name: Text = if alternative.quantity is some(copies) {
+          "{copies}"
+        } else {
+          alternative.name
+        }
+
+        found.push(Decision {
+          source: alternative.key,
+          kind: choice.kind,
+          name_key: unicode.name_key(name),
+          name,
+          outcome: if picks.has(alternative.key) { :chosen } else { if_unpicked },
+        })
+      }
+    }
+  }
+
+  found
+}
+
+data Tally is Json, Row {
+  kind: ChoiceKind,
+  name: Text,
+  offered: Int,  // In pieces that were ordered, so it's `chosen` plus `rejected`.
+  chosen: Int,
+  rejected: Int,
+  rejected_percent: Int,
+  piece_declined: Int,
+}
+
+data Filter is http.Query { kind: ChoiceKind? = none, min_offered: Size = 0 }
+
+fn report(manager: Manager, filter: Filter, paging: owned.Wanted<100>) -> Page<Tally> {
+  var rows: sql.Rows<Tally> = """
+    select *, chosen + rejected as offered,
+      coalesce(round(100.0 * rejected / nullif(chosen + rejected, 0)), 0)::bigint
+        as rejected_percent
+    from (
+      select kind, min(name) as name,
+        count(*) filter (where outcome = 'chosen') as chosen,
+        count(*) filter (where outcome = 'rejected') as rejected,
+        count(*) filter (where outcome = 'piece_declined') as piece_declined
+      from {manager.decisions()} group by kind, name_key) counts
+    where chosen + rejected >= {filter.min_offered}
+    """
+
+  if filter.kind is some(kind) { rows = rows.where("kind = {kind}") }
+  db.page<Tally>(rows, "rejected_percent desc, offered desc, kind desc, name desc", paging.page())
+}
