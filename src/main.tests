@@ -2,6 +2,7 @@
 import json
 import sql
 import tasks
+import server/access_test
 import server/db { Schema }
 import server/scenarios { Reply, TestClient, anonymous, wait }
 import server/test_db
@@ -374,4 +375,38 @@ test "an option that has only been in declined pieces hasn't been rejected" {
     _ = order(ann_with_estimate(), plain)
     expect tallies("kind=paper").has("Kraft 0/0 0% 1")
   })
+}
+
+// ## Access
+
+fn set_up_customer(name: Str) -> access_test.Customer {
+  (customer_id, customer) = join(name, :customer)
+  offered = folders_json
+    .replace("Pocket folder", "{name}'s folder")
+    .replace(`corners", "kind": "finish"`, `corners", "kind": "other"`)  // so that it has each kind
+  ids = List.filled_by(3, _ => add_estimate(customer_id, offered, "{name}'s kit").int_at("id"))
+  _ = customer.post("/estimates/{ids[2]}/preview", order_of(plain))
+  _ = customer.get("/estimates/{ids[2]}/revisions/1")
+  for id in ids[..2] { _ = order(customer, plain, id: id) }
+  for path in ["/estimates", "/jobs"] {
+    _ = customer.get("{path}?after={customer.get("{path}?limit=1").text_at("next")}")
+  }
+
+  access_test.Customer {
+    people: [customer],
+    staff: [admin()],
+    staff_only: [
+      "/accounts/*",
+      "POST /estimates",
+      "PUT /estimates/:id",
+      "/jobs/:id/lines/*",
+      "/reports/*",
+    ],
+  }
+}
+
+// This finds each route by itself, and fails if one customer can see or change another's data.
+test "each route keeps customers apart" {
+  set_time_limit(10m)
+  access_test.run(with_server, set_up_customer)
 }
