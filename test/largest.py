@@ -1,0 +1,113 @@
+#!/usr/bin/env python3
+"""Sends the built server an offer with the most records allowed, which just fits in 4 MiB."""
+import json
+import os
+import subprocess
+import time
+import urllib.error
+import urllib.request
+from concurrent.futures import ThreadPoolExecutor
+
+ADMIN = "the-admin-token-for-this-script"
+MOST_CENTS, MOST_COPIES = 1_000_000_000, 100_000_000
+PRICE = {"cents": MOST_CENTS, "cents_per_thousand": MOST_CENTS}
+
+
+def send(token, method, path, body=None):
+    request = urllib.request.Request(
+        os.environ["URL"] + path,
+        method=method,
+        data=None if body is None else json.dumps(body, separators=(",", ":")).encode(),
+        headers={"authorization": f"Bearer {token}", "content-type": "application/json"},
+    )
+    started = time.monotonic()
+    try:
+        reply = urllib.request.urlopen(request, timeout=60)
+    except urllib.error.HTTPError as refusal:
+        reply = refusal
+    text = reply.read()
+    seconds, sent = time.monotonic() - started, len(request.data or b"")
+    print(f"{method} {path}: {reply.status} in {seconds:.2f} s, {sent} bytes in, {len(text)} out")
+    return reply.status, json.loads(text)
+
+
+def call(*request):
+    status, body = send(*request)
+    assert status in (200, 201), (status, str(body)[:500])
+    return body
+
+
+def piece(number):
+    """Has 20 choices and 50 operations. Each alternative requires the offer's next 20."""
+    choices = []
+    for at in range(number * 20, number * 20 + 20):
+        requires = [f"a{(at + step) % 2000}" for step in range(1, 21)]
+        alternative = {"key": f"a{at}", "name": f"{at:0200}", "price": PRICE, "requires": requires}
+        choices.append({"key": f"c{at}", "kind": "paper", "alternatives": [alternative]})
+    choices[0]["kind"] = "quantity"
+    choices[0]["alternatives"][0]["quantity"] = MOST_COPIES
+
+    needed_by = [piece_key(number)] + [choice["alternatives"][0]["key"] for choice in choices]
+    operations = [
+        {"key": f"o{number}-{at}", "name": "o" * 119, "price": PRICE, "needed_by": needed_by}
+        for at in range(50)
+    ]
+    return {"key": piece_key(number), "name": "p", "choices": choices, "operations": operations}
+
+
+def piece_key(number):
+    return f"p{number:063}"
+
+
+def setup(number):
+    needed_by = [piece_key(at) for at in range(100)] + [f"o{at}-0" for at in range(100)]
+    return {
+        "key": f"s{number:063}",
+        "name": "\N{PRINTER}" * 200,
+        "cents": MOST_CENTS - 1,
+        "split": "by_quantity",
+        "needed_by": needed_by,
+    }
+
+
+def check():
+    customer_id = call(ADMIN, "POST", "/accounts", {"name": "ann", "role": "customer"})["id"]
+    ann = call(ADMIN, "POST", f"/accounts/{customer_id}/token")["token"]
+    offer = {"pieces": [piece(at) for at in range(100)], "setups": [setup(at) for at in range(100)]}
+    call(ADMIN, "POST", "/estimates", {"customer_id": customer_id, "title": "All", "offer": offer})
+    assert len(call(ann, "GET", "/estimates/1")["offer"]["pieces"]) == 100
+
+    order = {"revision": 1, "picks": [f"a{at}" for at in range(2000)]}
+    total = 7000 * (MOST_CENTS + MOST_CENTS * MOST_COPIES // 1000) + 100 * (MOST_CENTS - 1)
+    assert call(ann, "POST", "/estimates/1/preview", order)["total_cents"] == total
+    with ThreadPoolExecutor() as pool:
+        replies = pool.map(lambda _: send(ann, "POST", "/estimates/1/job", order), range(3))
+        assert sorted(status for status, _ in replies) == [201, 409, 409]
+
+    call(ADMIN, "PUT", "/estimates/1", {"revision": 1, "title": "Again", "offer": offer})
+    assert call(ann, "GET", "/estimates/1/revisions/1")["title"] == "All"
+    job_id = call(ann, "GET", "/jobs")["items"][0]["id"]
+    lines = call(ann, "GET", f"/jobs/{job_id}")["lines"]
+    assert len(lines) == 17_100 and sum(line["cents"] for line in lines) == total
+    traced = call(ADMIN, "GET", f"/jobs/{job_id}/lines/17100/trace")
+    assert traced["source"] == {"setup": setup(99)}
+    page = call(ADMIN, "GET", "/reports/rejections")
+    assert len(call(ADMIN, "GET", f"/reports/rejections?after={page['next']}")["items"]) == 100
+
+
+def wait_for_server():
+    for _ in range(300):
+        try:
+            return urllib.request.urlopen(os.environ["URL"] + "/healthz", timeout=5).close()
+        except OSError:
+            time.sleep(0.1)
+    raise TimeoutError("the server didn't start")
+
+
+server = subprocess.Popen([os.environ["PROGRAM"]], env={**os.environ, "ADMIN_TOKEN": ADMIN})
+try:
+    wait_for_server()
+    check()
+finally:
+    server.terminate()
+    server.wait()
