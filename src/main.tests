@@ -225,7 +225,7 @@ test "of several orders at once, exactly one becomes the job" {
 test "an order that races an edit gets the old price or is refused" {
   with_server(() => {
     ann = ann_with_estimate()
-    delays = [10ms, each(0ms, 9ms, 10ms, 11ms, 20ms)]
+    delays = [10ms, each(0ms, 9ms, 10ms, 11ms, 20ms, 25ms, 30ms, 40ms, 100ms)]
     replies = tasks.map_index(2, i => {
       wait(delays[i])
       if i == 0 { order(ann, plain) } else { revise(1, 1, dearer_die) }
