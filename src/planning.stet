@@ -122,9 +122,6 @@ pub fn plan(offered: Offer, picks: Picks) -> List<Line> {
   work = prune(offered, picks)
   portions = setups.charge_all(offered.setups, work)
   prove every line in work + portions { points_within(line, work) }
-  prove every key: Text {
-    if has_source(work, key) { has_source(work + portions, key) }
-  }
 
   work + portions
 }

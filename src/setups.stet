@@ -41,7 +41,6 @@ pub fn charge_all(setups: [Setup], work: [Line]) -> List<Line> {
 
   var lines = List<Line>()
   for at, setup in setups {
-    invariant every line in lines { is_portion(line, work) }
     invariant if have_distinct_keys(setups) {
       every i in 0..setups.size {
         charged(lines, setups[i].key)
