@@ -14,3 +14,18 @@
 5. I get the estimate as I saw it when I ordered, and no later edit alters my job.
 6. An estimate never becomes two jobs.
 7. No other customer sees or orders from my estimate.
+
+## Other rules
+- A line's price is rounded to the nearest cent, and a half rounds up. There's one currency, and no tax or discount.
+- A setup's odd cents go to the portions that lost most by rounding down, and to the earlier piece in a tie.
+- A piece that needs a setup for several reasons still has one portion.
+- A key that's repeated in `picks` counts once.
+- An offer is refused if one of its alternatives, with all that it requires however indirectly, takes two picks from one choice.
+- There are no drafts. A customer sees each revision as soon as it's saved, and can order only from the latest.
+- Any estimator or manager may edit any estimate, even after it has become a job. Its customer can't be changed, and nothing is ever deleted.
+- Staff can't order for a customer.
+- The report counts only estimates that became jobs, at the revision that was ordered. An option counts once for each choice that offered it.
+- In the report, alternatives are the same option if they have the same kind and name, whatever the case. Quantities go by their number.
+- Skipping an optional choice rejects all its alternatives. Those of a piece that was left out count as `piece_declined`, and not as offered or rejected.
+- An offer has at most 100 pieces, 100 setups and 2,000 alternatives, in a request of 4 MiB. A piece has at most 20 choices and 50 operations, a choice 100 alternatives, `requires` 20 keys and `needed_by` 200.
+- An amount in an offer is 0 to 1,000,000,000 cents, a quantity 1 to 100,000,000, and a name or a title up to 200 characters. A key is 1 to 64 of a to z, 0 to 9, `-` and `_`.
