@@ -98,5 +98,31 @@ pub Migrations is db.Schema {
           primary key (job_id, source))
         """,
     ),
+    db_rules.on_update("decision_is_final", "decision", "false"),
+    db_rules.on_delete("decision_is_kept", "decision", "false"),
+
+    // There's one for each alternative that was on offer, so none can be added later.
+    db_rules.always(
+      "job_has_its_decisions",
+      "job",
+      """
+        (select array_agg(source order by source) from decision where job_id = job.id) = (
+          select (select array_agg(key order by key) from jsonb_array_elements_text(
+            jsonb_path_query_array(revision.offer, '$.pieces[*].choices[*].alternatives[*].key')) key)
+          from revision where estimate_id = job.estimate_id and number = job.revision)
+        """,
+    ),
+
+    // The report and the job agree on what the customer chose.
+    db_rules.always(
+      "job_has_what_was_chosen",
+      "job",
+      """
+        (select array_agg(source order by source) from job_line
+          where job_id = job.id and kind = 'alternative')
+        = (select array_agg(source order by source) from decision
+          where job_id = job.id and outcome = 'chosen')
+        """,
+    ),
   ]
 }

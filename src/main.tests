@@ -287,6 +287,54 @@ test "the database refuses any change to a job, or to the revision that it came 
   })
 }
 
+test "the database refuses any change to the decisions that the report counts" {
+  with_server(() => {
+    expect order(ann_with_estimate(), plain).status() == 201
+    before = tallies("")
+
+    with db.Pool = db.new_pool(), db.Db = test_db.of_scene() {
+      expect refusal("update decision set outcome = 'rejected' where source = 'kraft'")
+        == "decision_is_final"
+      expect refusal("delete from decision where source = 'gloss'") == "decision_is_kept"
+      expect refusal("insert into decision values (1, 'silk', 'paper', 'Silk', 'silk', 'rejected')")
+        == "job_has_its_decisions"
+      expect refusal("truncate decision") == "it failed"  // This refusal names no rule.
+    }
+
+    expect tallies("") == before
+  })
+}
+
+// Copies job 1 to estimate 2, with some decisions' outcomes changed. A null leaves one out.
+fn copy_of_job(changes: Str) -> sql.Statement {
+  """
+    with new_job as (
+        insert into job (id, estimate_id, revision, title, total_cents, line_count)
+        select 2, 2, 1, title, total_cents, line_count from job),
+      lines as (
+        insert into job_line
+        select 2, number, piece, kind, source, name, quantity, cents, requires, needed_by
+        from job_line)
+    insert into decision
+    select 2, source, kind, name, name_key, coalesce({changes}::text::jsonb ->> source, outcome)
+    from decision where {changes}::text::jsonb -> source is distinct from 'null'
+    """
+}
+
+test "the database refuses a job that its decisions don't describe" {
+  with_server(() => {
+    expect order(ann_with_estimate(), plain).status() == 201
+    expect add_estimate(2).int_at("id") == 2
+
+    with db.Pool = db.new_pool(), db.Db = test_db.of_scene() {
+      expect refusal(copy_of_job(`{"gloss": null}`)) == "job_has_its_decisions"
+      expect refusal(copy_of_job(`{"gloss": "chosen"}`)) == "job_has_what_was_chosen"
+      expect refusal(copy_of_job(`{"matte": "rejected"}`)) == "job_has_what_was_chosen"
+      expect refusal(copy_of_job(`{}`)) == "none"
+    }
+  })
+}
+
 // Returns the name of the rule that refuses the statement.
 fn refusal(statement: sql.Statement) -> Text {
   db.transaction(tx => tx.execute(statement)) catch e {
