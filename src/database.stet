@@ -124,5 +124,14 @@ pub Migrations is db.Schema {
           where job_id = job.id and outcome = 'chosen')
         """,
     ),
+
+    // An estimate's customer says who may see its job. Deleting the row would let another take its
+    // id.
+    db_rules.on_update(
+      "estimate_keeps_its_customer",
+      "estimate",
+      "new.id = old.id and new.customer_id = old.customer_id",
+    ),
+    db_rules.on_delete("estimate_is_kept", "estimate", "false"),
   ]
 }

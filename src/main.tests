@@ -305,6 +305,30 @@ test "the database refuses any change to the decisions that the report counts" {
   })
 }
 
+test "the database refuses to give an estimate, and so its job, to another customer" {
+  with_server(() => {
+    ann = ann_with_estimate()
+    (bo_id, bo) = join("bo", :customer)
+    expect order(ann, plain).status() == 201
+
+    with db.Pool = db.new_pool(), db.Db = test_db.of_scene() {
+      expect refusal("update estimate set customer_id = {bo_id}") == "estimate_keeps_its_customer"
+      expect refusal("""
+        with moved as (update estimate set id = 99 returning revision)
+        insert into estimate select 1, {bo_id}, revision from moved
+        """)
+        == "estimate_keeps_its_customer"
+      expect refusal("""
+        with gone as (delete from estimate returning *)
+        insert into estimate select id, {bo_id}, revision from gone
+        """)
+        == "estimate_is_kept"
+    }
+
+    expect ann.get("/jobs/1").status() == 200 and bo.get("/jobs/1").status() == 404
+  })
+}
+
 // Copies job 1 to estimate 2, with some decisions' outcomes changed. A null leaves one out.
 fn copy_of_job(changes: Str) -> sql.Statement {
   """
