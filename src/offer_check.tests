@@ -1,4 +1,7 @@
 import json
+import random
+import ./drawn
+import ./model
 import ./samples { folders, folders_with }
 
 fn report(offered: Offer) -> Text {
@@ -64,4 +67,12 @@ test "an offer has at most 2,000 alternatives" {
   var piece = copy folders().pieces[0]
   piece.choices[0].alternatives = List.filled(100, piece.choices[0].alternatives[0])
   expect report(Offer { pieces: List.filled(20, piece) }) == "pieces have over 2000 alternatives"
+}
+
+test "a drawn offer is accepted just when each alternative could be picked" (seed: Int) {
+  var rng = random.new(seed)
+  for _ in 0..20 {
+    offered = drawn.offer(edit rng)
+    expect problems(offered).is_empty() == model.can_pick_each(offered)
+  }
 }

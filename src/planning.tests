@@ -1,3 +1,6 @@
+import random
+import ./drawn
+import ./model
 import ./samples { folders }
 
 fn Line.brief(self) -> Text {
@@ -92,4 +95,26 @@ test "every set of the sample's alternatives is refused or priced as it is by ha
   }
 
   expect jobs == 104
+}
+
+test "drawn offers and picks are refused or planned as they are by the model" (seed: Int) {
+  var rng = random.new(seed), jobs = 0, refusals = 0, shared_setups = 0
+  for _ in 0..60 {
+    offered = drawn.offer(edit rng)
+    if not model.can_pick_each(offered) { continue }
+
+    for _ in 0..5 {
+      picks = drawn.picks(edit rng, offered)
+      if model.job(offered, picks) is some(lines) {
+        expect plan(offered, picks) == lines
+        jobs += 1
+        shared_setups += Int(lines.count(line => line.source == "s0") > 1)
+      } else {
+        expect plan(offered, picks) fails InvalidPicks { .. }
+        refusals += 1
+      }
+    }
+  }
+
+  expect jobs > 0 and refusals > 0 and shared_setups > 0
 }

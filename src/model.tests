@@ -1,0 +1,118 @@
+// A slow, plain version of the rules, from README.md and NOTES.md. It calls none of the code that
+// it checks.
+import ./offer { Alternative, Choice, Offer, Piece, Price, RecordKey, Setup }
+import ./planning { Line }
+
+fn picked_in(choice: Choice, picks: Set<Text>) -> List<Alternative> {
+  choice.alternatives.filter(each => picks.has(each.key))
+}
+
+// Whether each alternative, with all that it requires however indirectly, fits the choices.
+pub fn can_pick_each(offered: Offer) -> Bool {
+  choices = offered.pieces.flat_map(piece => piece.choices)
+  alternatives = choices.flat_map(choice => choice.alternatives)
+  alternatives.all(start => {
+    var needed = Set<Text>()
+    needed.add(start.key)
+    for _ in alternatives {
+      for each in alternatives {
+        if needed.has(each.key) { needed.extend(each.requires) }
+      }
+    }
+
+    choices.all(choice => picked_in(choice, needed).size <= 1)
+  })
+}
+
+// It's none if the picks can't be ordered.
+pub fn job(offered: Offer, picks: Set<Text>) -> List<Line>? {
+  var work = List<Line>()
+  for piece in offered.pieces {
+    picked = piece.choices.flat_map(choice => picked_in(choice, picks))
+    if piece.is_optional and picked.is_empty() { continue }
+
+    for choice in piece.choices {
+      count = picked_in(choice, picks).size
+      if count > 1 or (count == 0 and not choice.is_optional) { return none }
+    }
+
+    if picked.any(each => each.requires.any(key => not picks.has(key))) { return none }
+    work += piece_lines(piece, picked)
+  }
+
+  if work.is_empty() or work.count(line => line.kind == :alternative) != picks.size { return none }
+  work + offered.setups.flat_map(setup => portions(setup, work))
+}
+
+fn piece_lines(piece: Piece, picked: [Alternative]) -> List<Line> {
+  quantity = picked.filter_map(each => each.quantity)[0]
+  heading = Line {
+    piece: piece.key,
+    kind: :piece,
+    source: piece.key,
+    name: piece.name,
+    quantity,
+    cents: 0,
+  }
+
+  var lines: List<Line> = [heading]
+  for each in picked {
+    lines.push(Line {
+      ..heading,
+      kind: :alternative,
+      source: each.key,
+      name: each.name,
+      cents: cost(each.price, quantity),
+      requires: each.requires,
+    })
+  }
+
+  for each in piece.operations {
+    needed_by = each.needed_by.filter(key => lines.any(line => line.source == key))
+    if needed_by.is_empty() { continue }
+    lines.push(Line {
+      ..heading,
+      kind: :operation,
+      source: each.key,
+      name: each.name,
+      cents: cost(each.price, quantity),
+      needed_by,
+    })
+  }
+
+  lines
+}
+
+fn cost(price: Price, copies: Int) -> Int {
+  thousandths = price.cents_per_thousand * copies
+  price.cents + thousandths / 1000 + if thousandths % 1000 >= 500 { 1 } else { 0 }
+}
+
+fn portions(setup: Setup, work: [Line]) -> List<Line> {
+  var lines = List<Line>()
+  for heading in work.filter(line => line.kind == :piece) {
+    needed_by = work
+      .filter(line => line.piece == heading.piece and setup.needed_by.has(line.source))
+      .map(line => line.source)
+    if needed_by.is_empty() { continue }
+    lines.push(Line { ..heading, kind: :setup, source: setup.key, name: setup.name, needed_by })
+  }
+
+  if lines.is_empty() { return [] }
+  weights: List<Int> = lines.map(line => if setup.split == :equally { 1 } else { line.quantity })
+  whole = weights.sum()
+  for at in 0..lines.size { lines[at].cents = setup.cents * weights[at] / whole }
+
+  // Each odd cent goes to the first of the portions that are furthest below their exact share.
+  while lines.sum(line => line.cents) < setup.cents {
+    lost = List.filled_by(lines.size, at => setup.cents * weights[at] - lines[at].cents * whole)
+    for at in 0..lines.size {
+      if lost.all(other => other <= lost[at]) {
+        lines[at].cents += 1
+        break
+      }
+    }
+  }
+
+  lines
+}
