@@ -1,11 +1,14 @@
 // These tests run the real server beside an empty database, on a simulated network and clock.
 import json
+import random
 import sql
 import tasks
 import server/access_test
 import server/db { Schema }
 import server/scenarios { Reply, TestClient, anonymous, wait }
 import server/test_db
+import ./drawn
+import ./model
 import ./planning
 import ./samples { folders_json }
 import ./scene { add_estimate, admin, join, order_of, revise }
@@ -447,6 +450,57 @@ test "an option that has only been in declined pieces hasn't been rejected" {
     _ = order(ann_with_estimate(), plain)
     expect tallies("kind=paper").has("Kraft 0/0 0% 1")
   })
+}
+
+// ## Drawn offers
+
+test "drawn offers are ordered, traced and counted as they are by the model" (seed: Int) {
+  set_time_limit(2m)
+  with_server(() => {
+    (ann_id, ann) = join("ann", :customer)
+    var rng = random.new(seed), outcomes = Map<Text, Int>()
+    for _ in 0..6 {
+      offered = drawn.offer(edit rng)
+      added = add_estimate(ann_id, json.encode(offered))
+      expect added.status() == if model.can_pick_each(offered) { 201 } else { 422 }
+      if added.status() != 201 { continue }
+
+      picks = drawn.picks(edit rng, offered)
+      placed = order(ann, picks.keys().join(" "), id: added.int_at("id"))
+      lines = model.job(offered, picks) else {
+        expect placed.text_at("code") == "invalid_picks"
+        continue
+      }
+
+      path = "/jobs/{placed.int_at("id")}"
+      job = ann.get(path)
+      expect lines_in(job) == lines and job.int_at("total_cents") == lines.sum(line => line.cents)
+
+      at = rng.below(lines.size)
+      traced = admin().get("{path}/lines/{at + 1}/trace")
+      expect traced.text_at("source.{lines[at].kind.name}.key") == lines[at].source
+      expect traced.int_at("estimate_id") == added.int_at("id")
+      for outcome in model.outcomes(offered, picks) { outcomes.increment(outcome) }
+    }
+
+    expect reported_outcomes() == outcomes
+  })
+}
+
+// Returns each count of the report that isn't 0, by "kind name outcome".
+fn reported_outcomes() -> Map<Text, Int> {
+  var counts = Map<Text, Int>()
+  report = json.parse(admin().get("/reports/rejections?limit=100").body)
+  for item in report.at("items").items() {
+    for outcome in ["chosen", "rejected", "piece_declined"] {
+      count = item.at(outcome).int()
+      if count > 0 {
+        counts["{item.at("kind").text()} {item.at("name").text()} {outcome}"] = count
+      }
+    }
+  }
+
+  counts
 }
 
 // ## Access
