@@ -12,7 +12,7 @@ import server/verbs { Verbs }
 import ./access { Reach }
 import ./errors
 import ./offer { Name, Offer }
-import ./offer_check
+import ./offer_check { CheckedOffer }
 
 pub fn add_routes(edit router: http.Router<Text>) {
   router.with(http.Options { max_body: 4 << 20, cpu: 2s }, group => {
@@ -55,7 +55,7 @@ fn add_estimate(staff: Staff<Text>, edit tx: Tx, new: NewEstimate) -> Created<Sa
     returning id, revision
     """))
 
-  add_revision(staff, edit tx, saved, new.title, new.offer)
+  add_revision(staff, edit tx, saved, new.title, check_offer(new.offer))
   Created(saved)
 }
 
@@ -68,20 +68,20 @@ fn revise(staff: Staff<Text>, edit tx: Tx, id: Int, edited: Edit) -> Saved {
   if edited.revision != estimate.revision { fail errors.stale_revision(estimate.revision) }
 
   saved = Saved { id, revision: estimate.revision + 1 }
-  add_revision(staff, edit tx, saved, edited.title, edited.offer)
+  add_revision(staff, edit tx, saved, edited.title, check_offer(edited.offer))
   tx.must_change("update {estimates} set revision = {saved.revision} where id = {id}")
   saved
 }
 
-// Every offer is saved here, so every saved offer has been checked.
-fn add_revision(staff: Staff<Text>, edit tx: Tx, saved: Saved, title: Str, offered: Offer) {
-  problems = offer_check.problems(offered)
-  if not problems.is_empty() { fail errors.invalid_offer(problems) }
+fn check_offer(offered: Offer) -> CheckedOffer {
+  offer_check.check(offered) catch invalid { fail errors.invalid_offer(invalid.problems) }
+}
 
+fn add_revision(staff: Staff<Text>, edit tx: Tx, saved: Saved, title: Str, checked: CheckedOffer) {
   tx.execute("""
     insert into {access.revisions_to_add(staff).under_parent(saved.id)}
       (number, title, author_id, offer)
-    values ({saved.revision}, {title}, {access.account_id(staff)}, {json.AsText(offered)})
+    values ({saved.revision}, {title}, {access.account_id(staff)}, {json.AsText(copy checked.offer)})
     """)
 }
 

@@ -18,6 +18,9 @@ import ./ordering
 import ./rejections
 import ./tracing
 
+// Every offer is saved by one function, which only takes one that has been checked.
+claim never uses access.revisions_to_add except [estimates.add_revision]
+
 fn add_routes(edit router: http.Router<Text>) {
   accounts.add_routes(edit router)
   estimates.add_routes(edit router)

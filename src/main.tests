@@ -9,6 +9,7 @@ import server/scenarios { Reply, TestClient, anonymous, wait }
 import server/test_db
 import ./drawn
 import ./model
+import ./offer_check { check }
 import ./planning
 import ./samples { folders_json }
 import ./scene { add_estimate, admin, join, order_of, revise }
@@ -161,7 +162,7 @@ fn lines_in(reply: Reply) -> List<planning.Line> {
 test "an order saves the lines that were planned and previewed" {
   with_server(() => {
     ann = ann_with_estimate()
-    planned = planning.plan(samples.folders(), samples.picks(fancy))
+    planned = planning.plan(check(samples.folders()), samples.picks(fancy))
     expect lines_in(ann.post("/estimates/1/preview", order_of(fancy))) == planned
     expect order(ann, fancy).body == `{"id":1,"total_cents":82500}`
 
@@ -221,7 +222,7 @@ test "of several orders at once, exactly one becomes the job" {
     winner = statuses.find(201) else panic("one succeeded")
     id = ann.get("/jobs").int_at("items.0.id")
     expect lines_in(ann.get("/jobs/{id}"))
-      == planning.plan(samples.folders(), samples.picks(keys[winner]))
+      == planning.plan(check(samples.folders()), samples.picks(keys[winner]))
   })
 }
 
@@ -252,7 +253,8 @@ test "whatever fails during an order, a retry leaves one whole job" {
     _ = simulate(() => order(retrying, fancy))
     id = order(retrying, fancy).int_at("id")
     expect ann.get("/jobs").int_at("items.size") == 1
-    expect lines_in(ann.get("/jobs/{id}")) == planning.plan(samples.folders(), samples.picks(fancy))
+    expect lines_in(ann.get("/jobs/{id}"))
+      == planning.plan(check(samples.folders()), samples.picks(fancy))
   })
 }
 

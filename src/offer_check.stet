@@ -1,11 +1,97 @@
 // Finds the mistakes in an offer, before it's saved. Each problem names its record by key.
 import error { Problem }
-import ./offer { Alternative, Offer, Piece }
+import ./lemmas
+import ./offer { Alternative, Choice, Offer, Piece, RecordKey }
 
 // Following requirements takes time by the square of this.
 const max_alternatives = 2000
 
-pub fn problems(offered: Offer) -> List<Problem> {
+// ## The rules that planning relies on
+
+pub spec fn uses_in_choice(choice: Choice, key: Str) -> Int {
+  Int(choice.key == key) + choice.alternatives.count(alternative => alternative.key == key)
+}
+
+pub spec fn uses_in_piece(piece: Piece, key: Str) -> Int {
+  Int(piece.key == key)
+    + piece.choices.sum(choice => uses_in_choice(choice, key))
+    + piece.operations.count(operation => operation.key == key)
+}
+
+// How many records have this key.
+pub spec fn uses(offered: Offer, key: Str) -> Int {
+  offered.pieces.sum(piece => uses_in_piece(piece, key))
+    + offered.setups.count(setup => setup.key == key)
+}
+
+pub spec fn has_distinct_keys(offered: Offer) -> Bool {
+  opaque
+  every key: Text { uses(offered, key) <= 1 }
+}
+
+// A choice of quantity is required, and its alternatives are the only ones with a quantity.
+pub spec fn fits_its_kind(choice: Choice) -> Bool {
+  not (choice.kind == :quantity and choice.is_optional)
+    and every alternative in choice.alternatives {
+      (alternative.quantity is not none) == (choice.kind == :quantity)
+    }
+}
+
+pub spec fn has_one_quantity(piece: Piece) -> Bool {
+  opaque
+  piece.choices.count(choice => choice.kind == :quantity) == 1
+    and every choice in piece.choices { fits_its_kind(choice) }
+}
+
+pub spec fn is_sound(offered: Offer) -> Bool {
+  has_distinct_keys(offered) and every piece in offered.pieces { has_one_quantity(piece) }
+}
+
+pub proof fn setup_keys_differ(offered: Offer) {
+  require has_distinct_keys(offered)
+  claim offered.setups.all_distinct(setup => setup.key)
+
+  setups = offered.setups
+  prove every i in 0..setups.size {
+    every j in 0..i { setups[j].key != setups[i].key }
+  } by {
+    key = setups[i].key
+    prove uses(offered, key) <= 1
+    prove offered.pieces.sum(piece => uses_in_piece(piece, key)) >= 0
+    prove setups.count(setup => setup.key == key) <= 1
+    lemmas.only_one(setups, setup => setup.key == key, i, j)
+  }
+}
+
+// Only this module can make one, and it takes one to save an offer or to plan from it.
+pub type CheckedOffer { pub readonly offer: read Offer }
+  claim is_sound(@offer)
+
+pub data InvalidOffer { problems: List<Problem> }
+
+// ## The check
+
+pub fn check(offered: Offer) -> CheckedOffer {
+  claim if succeeds { result.offer == offered }
+
+  found = problems(offered)
+  if not found.is_empty() { fail InvalidOffer { problems: found } }
+  CheckedOffer { offer: offered }
+}
+
+// A proof can't follow an offer through the database, so this repeats the quick part of `check`.
+pub fn recheck(saved: Offer) -> CheckedOffer? {
+  claim (result is not none) == is_sound(saved)
+  claim if result is some(checked) { checked.offer == saved }
+
+  found = repeated_keys(saved) + saved.pieces.flat_map(piece => quantity_problems(piece))
+  if not found.is_empty() { return none }
+  CheckedOffer { offer: saved }
+}
+
+fn problems(offered: Offer) -> List<Problem> {
+  claim if result.is_empty() { is_sound(offered) }
+
   alternatives = offered.alternatives()
   if alternatives.size > max_alternatives {
     return [Problem { field: "pieces", reason: "have over {max_alternatives} alternatives" }]
@@ -26,14 +112,55 @@ fn keys_in(piece: Piece) -> List<Text> {
   keys
 }
 
-fn repeated_keys(offered: Offer) -> List<Problem> {
-  var counts = Map<Text, Int>()
-  for piece in offered.pieces {
-    for key in keys_in(piece) { counts.increment(key) }
-    for choice in piece.choices { counts.increment(choice.key) }
+fn all_keys(offered: Offer) -> List<RecordKey> {
+  claim every key: Text { result.count(each => each == key) == uses(offered, key) }
+
+  offered.pieces.flat_map(piece => piece_keys(piece)) + offered.setups.map(setup => setup.key)
+}
+
+fn piece_keys(piece: Piece) -> List<RecordKey> {
+  claim every key: Text {
+    result.count(each => each == key) == uses_in_piece(piece, key)
   }
 
-  for setup in offered.setups { counts.increment(setup.key) }
+  in_choices = piece.choices.flat_map(choice => choice_keys(choice))
+  operations = piece.operations.map(operation => operation.key)
+  prove every key: Text {
+    in_choices.count(each => each == key)
+      == piece.choices.sum(choice => uses_in_choice(choice, key))
+  }
+
+  prove every key: Text {
+    operations.count(each => each == key)
+      == piece.operations.count(operation => operation.key == key)
+  }
+
+  [piece.key] + in_choices + operations
+}
+
+fn choice_keys(choice: Choice) -> List<RecordKey> {
+  claim every key: Text {
+    result.count(each => each == key) == uses_in_choice(choice, key)
+  }
+
+  [choice.key] + choice.alternatives.map(alternative => alternative.key)
+}
+
+fn repeated_keys(offered: Offer) -> List<Problem> {
+  claim result.is_empty() == has_distinct_keys(offered)
+
+  keys = all_keys(offered)
+  var counts = Map<Text, Int>()
+  for at, key in keys {
+    invariant every other: Text {
+      (counts.get(other) else 0) == keys[..at].count(each => each == other)
+    }
+
+    counts.increment(key)
+  }
+
+  prove every key: Text { (counts.get(key) else 0) == uses(offered, key) }
+  prove every key, count in counts { count == uses(offered, key) }
   counts.filter_map((key, count) => {
     if count > 1 {
       Problem { field: key, reason: "is the key of several records" }
@@ -64,9 +191,9 @@ fn broken_links(offered: Offer) -> List<Problem> {
     }
   }
 
-  piece_keys = Set.of(offered.pieces.flat_map(piece => keys_in(piece)))
+  causes = Set.of(offered.pieces.flat_map(piece => keys_in(piece)))
   for setup in offered.setups {
-    for key in setup.needed_by.filter(key => not piece_keys.has(key)) {
+    for key in setup.needed_by.filter(key => not causes.has(key)) {
       field = "{setup.key}.needed_by.{key}"
       found.push(Problem { field, reason: "isn't a piece, an alternative or an operation" })
     }
@@ -77,27 +204,32 @@ fn broken_links(offered: Offer) -> List<Problem> {
 
 // Prices and portions depend on a piece's quantity, so each order has to settle on exactly one.
 fn quantity_problems(piece: Piece) -> List<Problem> {
+  claim result.is_empty() == has_one_quantity(piece)
+
   var found = List<Problem>()
   if piece.choices.count(choice => choice.kind == :quantity) != 1 {
     found.push(Problem { field: piece.key, reason: "needs exactly one choice of quantity" })
   }
 
-  for choice in piece.choices {
-    is_quantity = choice.kind == :quantity
-    if is_quantity and choice.is_optional {
-      found.push(Problem { field: choice.key, reason: "can't be optional" })
-    }
+  found + piece.choices.flat_map(choice => kind_problems(choice))
+}
 
-    for alternative in choice.alternatives {
-      if is_quantity and alternative.quantity is none {
-        found.push(Problem { field: alternative.key, reason: "needs a quantity" })
-      } else if not is_quantity and alternative.quantity is not none {
-        found.push(Problem { field: alternative.key, reason: "can't have a quantity" })
-      }
-    }
+fn kind_problems(choice: Choice) -> List<Problem> {
+  claim result.is_empty() == fits_its_kind(choice)
+
+  var found = List<Problem>()
+  is_quantity = choice.kind == :quantity
+  if is_quantity and choice.is_optional {
+    found.push(Problem { field: choice.key, reason: "can't be optional" })
   }
 
   found
+    + choice.alternatives
+      .filter(alternative => (alternative.quantity is not none) != is_quantity)
+      .map(alternative => Problem {
+        field: alternative.key,
+        reason: if is_quantity { "needs a quantity" } else { "can't have a quantity" },
+      })
 }
 
 // An alternative, with positions in place of keys, since it may be visited thousands of times.

@@ -10,6 +10,12 @@ fn report(offered: Offer) -> Text {
 
 expect report(folders()) == ""
 
+test "a saved offer that was never checked can't be planned from" {
+  expect recheck(folders()) is not none
+  expect recheck(folders_with(`"key": "ink"`, `"key": "die"`)) is none
+  expect recheck(folders_with(`"quantity": 250, `, "")) is none
+}
+
 test "a key names one record, whatever its kind" {
   key = each("folder", "folder-run", "matte", "print", "die")
   expect report(folders_with(`"key": "ink"`, "\"key\": \"{key}\""))

@@ -10,6 +10,7 @@ import ./errors
 import ./estimates { Estimate, Revision }
 import ./jobs
 import ./offer { RecordKey }
+import ./offer_check
 import ./planning { Line }
 import ./rejections
 
@@ -54,7 +55,8 @@ fn revision_seen(edit tx: Tx, reach: Reach, estimate: Estimate, order: Order) ->
 }
 
 fn plan(revision: Revision, order: Order) -> List<Line> {
-  planning.plan(revision.offer.value, Set.of(order.picks)) catch invalid {
+  checked = offer_check.recheck(revision.offer.value) else panic("a saved offer has been checked")
+  planning.plan(checked, Set.of(order.picks)) catch invalid {
     fail errors.invalid_picks(invalid.problems)
   }
 }

@@ -3,6 +3,7 @@ import error { Problem }
 import json { Json }
 import sql { Row }
 import ./offer { Offer, Operation, Piece, Quantity, RecordKey }
+import ./offer_check { CheckedOffer }
 import ./picking { Picks, is_ordered }
 import ./setups
 
@@ -73,8 +74,9 @@ spec fn points_to_picks(line: Line, picks: Picks) -> Bool {
 
 // ## The plan
 
-// The offer has to have passed offer_check.
-pub fn plan(offered: Offer, picks: Picks) -> List<Line> {
+pub fn plan(checked: CheckedOffer, picks: Picks) -> List<Line> {
+  spec offered = checked.offer
+  claim never panics
   claim succeeds == picking.is_valid(offered, picks)
 
   // The job has every alternative that was picked, and none that was rejected.
@@ -109,18 +111,19 @@ pub fn plan(offered: Offer, picks: Picks) -> List<Line> {
 
   // A setup's portions add up to its cost if anything in the job needs it, and otherwise to
   // nothing.
-  claim if succeeds and setups.have_distinct_keys(offered.setups) {
+  claim if succeeds {
     every setup in offered.setups {
       setups.charged(result, setup.key)
         == if setups.is_needed(setup, result) { setup.cents } else { 0 }
     }
   }
 
-  problems = picking.problems(offered, picks)
+  problems = picking.problems(checked.offer, picks)
   if not problems.is_empty() { fail InvalidPicks { problems } }
 
-  work = prune(offered, picks)
-  portions = setups.charge_all(offered.setups, work)
+  work = prune(checked.offer, picks)
+  proof offer_check.setup_keys_differ(checked.offer)
+  portions = setups.charge_all(checked.offer.setups, work)
   prove every line in work + portions { points_within(line, work) }
 
   work + portions
@@ -129,7 +132,7 @@ pub fn plan(offered: Offer, picks: Picks) -> List<Line> {
 pub fn total_cents(lines: [Line]) -> Int { lines.sum(line => line.cents) }
 
 fn prune(offered: Offer, picks: Picks) -> List<Line> {
-  proved require picking.is_valid(offered, picks)
+  proved require offer_check.is_sound(offered) and picking.is_valid(offered, picks)
   claim every kind: LineKind, key: Text {
     has_line(result, kind, key) == belongs_in_job(offered, picks, kind, key)
   }
@@ -139,18 +142,36 @@ fn prune(offered: Offer, picks: Picks) -> List<Line> {
     line.kind != :setup and has_line(result, :piece, line.piece) and points_to_picks(line, picks)
   }
 
-  offered.pieces.flat_map(piece => piece_lines(piece, picks))
+  prove every piece in offered.pieces {
+    offer_check.has_one_quantity(piece) and picking.is_complete(piece, picks)
+  }
+
+  var lines = List<Line>()
+  for at, piece in offered.pieces {
+    invariant every kind: LineKind, key: Text {
+      has_line(lines, kind, key) == any i in 0..at {
+        is_ordered(offered.pieces[i], picks) and keeps(offered.pieces[i], picks, kind, key)
+      }
+    }
+
+    invariant every line in lines {
+      line.kind != :setup and has_line(lines, :piece, line.piece) and points_to_picks(line, picks)
+    }
+
+    lines += piece_lines(piece, picks)
+  }
+
+  lines
 }
 
 fn piece_lines(piece: Piece, picks: Picks) -> List<Line> {
+  proved require offer_check.has_one_quantity(piece) and picking.is_complete(piece, picks)
   claim every kind: LineKind, key: Text {
     has_line(result, kind, key) == (is_ordered(piece, picks) and keeps(piece, picks, kind, key))
   }
 
   claim every line in result { line.kind != :setup and has_line(result, :piece, line.piece) }
-  claim if picking.is_complete(piece, picks) {
-    every line in result { points_to_picks(line, picks) }
-  }
+  claim every line in result { points_to_picks(line, picks) }
 
   if not picking.orders(picks, piece) { return [] }
 
@@ -168,11 +189,13 @@ fn piece_lines(piece: Piece, picks: Picks) -> List<Line> {
 }
 
 fn picked_quantity(piece: Piece, picks: Picks) -> Quantity {
-  for alternative in piece.alternatives() {
-    if picks.has(alternative.key) and alternative.quantity is some(quantity) { return quantity }
-  }
+  proved require offer_check.has_one_quantity(piece)
+  proved require every choice in piece.choices { picking.is_settled(choice, picks) }
+  claim never panics
 
-  panic("each piece has a required choice of quantity")
+  choice = piece.choices.first_where(each => each.kind == :quantity) else never
+  alternative = choice.alternatives.first_where(each => picks.has(each.key)) else never
+  alternative.quantity else never
 }
 
 fn alternative_lines(piece: Piece, picks: Picks, quantity: Quantity) -> List<Line> {

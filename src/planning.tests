@@ -1,6 +1,7 @@
 import random
 import ./drawn
 import ./model
+import ./offer_check { check }
 import ./samples { folders }
 
 fn Line.brief(self) -> Text {
@@ -9,7 +10,7 @@ fn Line.brief(self) -> Text {
 }
 
 fn briefs(keys: Str) -> List<Text> {
-  plan(folders(), samples.picks(keys)).map(line => line.brief())
+  plan(check(folders()), samples.picks(keys)).map(line => line.brief())
 }
 
 test "a job has the picks and the work that they need, and no trace of the rest" {
@@ -33,7 +34,7 @@ test "a job has the picks and the work that they need, and no trace of the rest"
 }
 
 fn portions(setup: Str, keys: Str, offered: Offer = folders()) -> Text {
-  lines = plan(offered, samples.picks(keys)).filter(line => line.source == setup)
+  lines = plan(check(offered), samples.picks(keys)).filter(line => line.source == setup)
   lines.map(line => "{line.piece} {line.cents}").join(", ")
 }
 
@@ -87,10 +88,10 @@ test "every set of the sample's alternatives is refused or priced as it is by ha
     }
 
     if total_by_hand(picks) is some(total) {
-      expect plan(offered, picks).sum(line => line.cents) == total
+      expect plan(check(offered), picks).sum(line => line.cents) == total
       jobs += 1
     } else {
-      expect plan(offered, picks) fails InvalidPicks { .. }
+      expect plan(check(offered), picks) fails InvalidPicks { .. }
     }
   }
 
@@ -106,11 +107,11 @@ test "drawn offers and picks are refused or planned as they are by the model" (s
     for _ in 0..5 {
       picks = drawn.picks(edit rng, offered)
       if model.job(offered, picks) is some(lines) {
-        expect plan(offered, picks) == lines
+        expect plan(check(offered), picks) == lines
         jobs += 1
         shared_setups += Int(lines.count(line => line.source == "s0") > 1)
       } else {
-        expect plan(offered, picks) fails InvalidPicks { .. }
+        expect plan(check(offered), picks) fails InvalidPicks { .. }
         refusals += 1
       }
     }
