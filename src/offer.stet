@@ -73,9 +73,13 @@ fn is_key(text: Str) -> Bool {
   1 <= text.size <= 64 and text.bytes.all(byte => byte is 'a'..='z' | '0'..='9' | '-' | '_')
 }
 
+// It's the nearest cent, and a half rounds up.
+pub spec fn comes_to(price: Price, copies: Int, cents: Int) -> Bool {
+  -500 < (cents - price.cents) * 1000 - price.cents_per_thousand * copies <= 500
+}
+
 pub fn Price.for_copies(self, copies: Quantity) -> Int {
-  // It's the nearest cent, and a half rounds up.
-  claim -500 < (result - @cents) * 1000 - @cents_per_thousand * copies <= 500
+  claim comes_to(self, copies, result)
 
   @cents + (@cents_per_thousand * copies + 500) / 1000
 }

@@ -2,7 +2,7 @@
 import error { Problem }
 import json { Json }
 import sql { Row }
-import ./offer { Offer, Operation, Piece, Quantity, RecordKey }
+import ./offer { Alternative, Offer, Operation, Piece, Quantity, RecordKey, comes_to }
 import ./offer_check { CheckedOffer }
 import ./picking { Picks, is_ordered }
 import ./setups
@@ -72,6 +72,58 @@ spec fn points_to_picks(line: Line, picks: Picks) -> Bool {
     and every key in line.needed_by { key == line.piece or picks.has(key) }
 }
 
+spec fn is_picked_quantity(piece: Piece, picks: Picks, quantity: Quantity) -> Bool {
+  any choice in piece.choices {
+    choice.kind == :quantity and any alternative in choice.alternatives {
+      picks.has(alternative.key) and alternative.quantity == some(quantity)
+    }
+  }
+}
+
+spec fn copies_alternative(line: Line, alternative: Alternative) -> Bool {
+  line.source == alternative.key
+    and line.name == alternative.name
+    and comes_to(alternative.price, line.quantity, line.cents)
+    and line.requires == alternative.requires
+    and line.needed_by.is_empty()
+}
+
+spec fn copies_operation(line: Line, operation: Operation, picks: Picks) -> Bool {
+  line.source == operation.key
+    and line.name == operation.name
+    and comes_to(operation.price, line.quantity, line.cents)
+    and line.requires.is_empty()
+    and line.needed_by == operation.needed_by.filter(key => key == line.piece or picks.has(key))
+}
+
+spec fn copies_record(line: Line, piece: Piece, picks: Picks) -> Bool {
+  opaque
+  match line.kind {
+    :piece => line.source == piece.key
+      and line.name == piece.name
+      and line.cents == 0
+      and line.requires.is_empty()
+      and line.needed_by.is_empty()
+    :alternative => any choice in piece.choices {
+      any alternative in choice.alternatives { copies_alternative(line, alternative) }
+    }
+    :operation => any operation in piece.operations { copies_operation(line, operation, picks) }
+    :setup => false
+  }
+}
+
+spec fn is_line_of(line: Line, piece: Piece, picks: Picks) -> Bool {
+  opaque
+  line.piece == piece.key
+    and is_picked_quantity(piece, picks, line.quantity)
+    and copies_record(line, piece, picks)
+}
+
+spec fn is_true_copy(line: Line, offered: Offer, picks: Picks) -> Bool {
+  opaque
+  any piece in offered.pieces { is_line_of(line, piece, picks) }
+}
+
 // ## The plan
 
 pub fn plan(checked: CheckedOffer, picks: Picks) -> List<Line> {
@@ -102,6 +154,12 @@ pub fn plan(checked: CheckedOffer, picks: Picks) -> List<Line> {
         has_line(result, kind, key) == belongs_in_job(offered, picks, kind, key)
       }
     }
+  }
+
+  // Each of those lines has its record's name and links, and its price at the quantity that was
+  // picked for the record's own piece.
+  claim if succeeds {
+    every line in result { line.kind == :setup or is_true_copy(line, offered, picks) }
   }
 
   // No line points to anything that was pruned.
@@ -142,6 +200,8 @@ fn prune(offered: Offer, picks: Picks) -> List<Line> {
     line.kind != :setup and has_line(result, :piece, line.piece) and points_to_picks(line, picks)
   }
 
+  claim every line in result { is_true_copy(line, offered, picks) }
+
   prove every piece in offered.pieces {
     offer_check.has_one_quantity(piece) and picking.is_complete(piece, picks)
   }
@@ -158,6 +218,8 @@ fn prune(offered: Offer, picks: Picks) -> List<Line> {
       line.kind != :setup and has_line(lines, :piece, line.piece) and points_to_picks(line, picks)
     }
 
+    invariant every line in lines { is_true_copy(line, offered, picks) }
+
     lines += piece_lines(piece, picks)
   }
 
@@ -172,6 +234,7 @@ fn piece_lines(piece: Piece, picks: Picks) -> List<Line> {
 
   claim every line in result { line.kind != :setup and has_line(result, :piece, line.piece) }
   claim every line in result { points_to_picks(line, picks) }
+  claim every line in result { is_line_of(line, piece, picks) }
 
   if not picking.orders(picks, piece) { return [] }
 
@@ -192,6 +255,7 @@ fn picked_quantity(piece: Piece, picks: Picks) -> Quantity {
   proved require offer_check.has_one_quantity(piece)
   proved require every choice in piece.choices { picking.is_settled(choice, picks) }
   claim never panics
+  claim is_picked_quantity(piece, picks, result)
 
   choice = piece.choices.first_where(each => each.kind == :quantity) else never
   alternative = choice.alternatives.first_where(each => picks.has(each.key)) else never
@@ -211,6 +275,10 @@ fn alternative_lines(piece: Piece, picks: Picks, quantity: Quantity) -> List<Lin
     every line in result {
       every key in line.requires { picks.has(key) }
     }
+  }
+
+  claim every line in result {
+    line.quantity == quantity and copies_record(line, piece, picks)
   }
 
   piece.alternatives().filter(each => picks.has(each.key)).map(alternative => Line {
@@ -235,6 +303,10 @@ fn operation_lines(piece: Piece, picks: Picks, quantity: Quantity) -> List<Line>
 
   claim every line in result {
     every key in line.needed_by { key == piece.key or picks.has(key) }
+  }
+
+  claim every line in result {
+    line.quantity == quantity and copies_record(line, piece, picks)
   }
 
   lines = piece.operations.map(operation => Line {
