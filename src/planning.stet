@@ -3,7 +3,7 @@ import error { Problem }
 import json { Json }
 import sql { Row }
 import ./offer { Alternative, Offer, Operation, Piece, Quantity, RecordKey, comes_to }
-import ./offer_check { CheckedOffer }
+import ./offer_check { CheckedOffer, uses_in_choice, uses_in_piece }
 import ./picking { Picks, is_ordered }
 import ./setups
 
@@ -70,6 +70,10 @@ spec fn belongs_in_job(offered: Offer, picks: Picks, kind: LineKind, key: Str) -
 spec fn points_to_picks(line: Line, picks: Picks) -> Bool {
   (every key in line.requires { picks.has(key) })
     and every key in line.needed_by { key == line.piece or picks.has(key) }
+}
+
+spec fn lines_for(lines: [Line], key: Str) -> Int {
+  lines.count(line => line.kind != :setup and line.source == key)
 }
 
 spec fn is_picked_quantity(piece: Piece, picks: Picks, quantity: Quantity) -> Bool {
@@ -156,6 +160,11 @@ pub fn plan(checked: CheckedOffer, picks: Picks) -> List<Line> {
     }
   }
 
+  // No piece, alternative or operation has two lines.
+  claim if succeeds {
+    every key: Text { lines_for(result, key) <= 1 }
+  }
+
   // Each of those lines has its record's name and links, and its price at the quantity that was
   // picked for the record's own piece.
   claim if succeeds {
@@ -201,6 +210,7 @@ fn prune(offered: Offer, picks: Picks) -> List<Line> {
   }
 
   claim every line in result { is_true_copy(line, offered, picks) }
+  claim every key: Text { lines_for(result, key) <= 1 }
 
   prove every piece in offered.pieces {
     offer_check.has_one_quantity(piece) and picking.is_complete(piece, picks)
@@ -219,8 +229,15 @@ fn prune(offered: Offer, picks: Picks) -> List<Line> {
     }
 
     invariant every line in lines { is_true_copy(line, offered, picks) }
+    invariant every key: Text {
+      lines_for(lines, key) <= offered.pieces[..at].sum(each => uses_in_piece(each, key))
+    }
 
     lines += piece_lines(piece, picks)
+  }
+
+  prove every key: Text { lines_for(lines, key) <= 1 } by {
+    prove offer_check.uses(offered, key) <= 1
   }
 
   lines
@@ -235,6 +252,7 @@ fn piece_lines(piece: Piece, picks: Picks) -> List<Line> {
   claim every line in result { line.kind != :setup and has_line(result, :piece, line.piece) }
   claim every line in result { points_to_picks(line, picks) }
   claim every line in result { is_line_of(line, piece, picks) }
+  claim every key: Text { lines_for(result, key) <= uses_in_piece(piece, key) }
 
   if not picking.orders(picks, piece) { return [] }
 
@@ -281,7 +299,12 @@ fn alternative_lines(piece: Piece, picks: Picks, quantity: Quantity) -> List<Lin
     line.quantity == quantity and copies_record(line, piece, picks)
   }
 
-  piece.alternatives().filter(each => picks.has(each.key)).map(alternative => Line {
+  claim every key: Text {
+    lines_for(result, key) <= piece.choices.sum(choice => uses_in_choice(choice, key))
+  }
+
+  alternatives = piece.alternatives()
+  lines = alternatives.filter(each => picks.has(each.key)).map(alternative => Line {
     piece: piece.key,
     kind: :alternative,
     source: alternative.key,
@@ -290,6 +313,16 @@ fn alternative_lines(piece: Piece, picks: Picks, quantity: Quantity) -> List<Lin
     cents: alternative.price.for_copies(quantity),
     requires: alternative.requires,
   })
+
+  prove every key: Text {
+    lines_for(lines, key) <= piece.choices.sum(choice => uses_in_choice(choice, key))
+  } by {
+    prove lines_for(lines, key) <= alternatives.count(each => each.key == key)
+    prove alternatives.count(each => each.key == key)
+      == piece.choices.sum(choice => choice.alternatives.count(each => each.key == key))
+  }
+
+  lines
 }
 
 fn operation_lines(piece: Piece, picks: Picks, quantity: Quantity) -> List<Line> {
@@ -307,6 +340,10 @@ fn operation_lines(piece: Piece, picks: Picks, quantity: Quantity) -> List<Line>
 
   claim every line in result {
     line.quantity == quantity and copies_record(line, piece, picks)
+  }
+
+  claim every key: Text {
+    lines_for(result, key) <= piece.operations.count(operation => operation.key == key)
   }
 
   lines = piece.operations.map(operation => Line {
