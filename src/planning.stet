@@ -72,6 +72,8 @@ spec fn points_to_picks(line: Line, picks: Picks) -> Bool {
     and every key in line.needed_by { key == line.piece or picks.has(key) }
 }
 
+spec fn work_in(lines: [Line]) -> [Line] { lines.filter(line => line.kind != :setup) }
+
 spec fn lines_for(lines: [Line], key: Str) -> Int {
   lines.count(line => line.kind != :setup and line.source == key)
 }
@@ -185,6 +187,20 @@ pub fn plan(checked: CheckedOffer, picks: Picks) -> List<Line> {
     }
   }
 
+  // Each piece that needs a setup has one portion of it, within a cent of its exact share, and
+  // there are no other portions.
+  claim if succeeds {
+    every setup in offered.setups {
+      setups.is_shared_fairly(setup, work_in(result), setups.portions_of(result, setup.key))
+    }
+  }
+
+  claim if succeeds {
+    every line in result {
+      line.kind != :setup or any setup in offered.setups { setup.key == line.source }
+    }
+  }
+
   problems = picking.problems(checked.offer, picks)
   if not problems.is_empty() { fail InvalidPicks { problems } }
 
@@ -192,6 +208,12 @@ pub fn plan(checked: CheckedOffer, picks: Picks) -> List<Line> {
   proof offer_check.setup_keys_differ(checked.offer)
   portions = setups.charge_all(checked.offer.setups, work)
   prove every line in work + portions { points_within(line, work) }
+  prove work_in(work + portions) == work
+  prove every setup in offered.setups {
+    setups.portions_of(work + portions, setup.key) == setups.portions_of(portions, setup.key)
+  } by {
+    setups.portions_come_later(work, portions, setup.key)
+  }
 
   work + portions
 }
