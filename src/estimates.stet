@@ -63,6 +63,13 @@ fn add_estimate(staff: Staff<Text>, edit tx: Tx, new: NewEstimate) -> Created<Sa
 data Edit is Json { revision: Int, title: Name, offer: Offer }
 
 fn revise(staff: Staff<Text>, edit tx: Tx, id: Int, edited: Edit) -> Saved {
+  // The estimate is locked first, and is still at the revision that was edited.
+  claim before add_revision(_, _, next, _, _) {
+    any Tx.find_for_update<Estimate>(_, _, _) returned some(locked) {
+      locked.revision == edited.revision and next.revision == locked.revision + 1
+    }
+  }
+
   estimates = access.estimates_to_edit(staff)
   estimate = error.found(tx.find_for_update<Estimate>(estimates, id))
   if edited.revision != estimate.revision { fail errors.stale_revision(estimate.revision) }

@@ -21,6 +21,10 @@ import ./tracing
 // Every offer is saved by one function, which only takes one that has been checked.
 claim never uses access.revisions_to_add except [estimates.add_revision]
 
+// So that its claims cover every job, only one handler saves them.
+claim never uses jobs.add except [ordering.place_order]
+claim never uses access.Customer.jobs_to_add except [jobs.add]
+
 fn add_routes(edit router: http.Router<Text>) {
   accounts.add_routes(edit router)
   estimates.add_routes(edit router)

@@ -36,6 +36,25 @@ fn preview(user: MaybeStaff<Text>, edit tx: Tx, id: Int, order: Order) -> Previe
 data Placed is Json { id: Int, total_cents: Int }
 
 fn place_order(customer: Customer, edit tx: Tx, id: Int, order: Order) -> Created<Placed> {
+  // A job is only saved for an estimate that's locked, and at the revision that the customer saw.
+  claim before jobs.add(_, _, ordered, _, _) {
+    ordered.revision == order.revision
+      and any Tx.find_for_update<Estimate>(_, _, _) returned some(locked) { locked == ordered }
+  }
+
+  // Its lines are those that were planned from that revision, for the customer's picks.
+  claim before jobs.add(_, _, ordered, _, lines) {
+    any estimates.find_revision(_, _, estimate_id, number) returned some(seen) {
+      estimate_id == ordered.id
+        and number == ordered.revision
+        and any planning.plan(checked, picks) returned planned {
+          checked.offer == seen.offer.value
+            and planned == lines
+            and every key: Text { picks.has(key) == order.picks.any(each => each == key) }
+        }
+    }
+  }
+
   // An edit takes the same lock, so the revision stays the latest until the job is saved.
   estimate = error.found(tx.find_for_update<Estimate>(customer.estimates_to_lock(), id))
   reach = customer.reach()
