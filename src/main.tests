@@ -7,6 +7,7 @@ import server/access_test
 import server/db { Schema }
 import server/scenarios { Reply, TestClient, anonymous, wait }
 import server/test_db
+import server/two_worlds
 import ./drawn
 import ./model
 import ./offer_check { check }
@@ -537,4 +538,36 @@ fn set_up_customer(name: Str) -> access_test.Customer {
 test "each route keeps customers apart" {
   set_time_limit(10m)
   access_test.run(with_server, set_up_customer)
+}
+
+// Each word and number of the scene is tried in each input, so this has as few as it can.
+const card: Str = """
+  \{"pieces": [\{"key": "card", "name": "card", "choices": [\{"key": "run", "kind": "quantity",
+    "alternatives": [\{"key": "one", "name": "one", "quantity": 1}]}]}]}
+  """
+
+// Bo orders first, since ids count up, and a later one would tell him that there are other jobs.
+test "no reply to another customer depends on Ann's estimate or job" {
+  set_time_limit(10m)
+  two_worlds.run(with_server, worlds => {
+    (bo_id, bo) = join("bo", :customer)
+    (ann_id, ann) = join("ann", :customer)
+    expect order(bo, "one", id: add_estimate(bo_id, card, "card").int_at("id")).status() == 201
+
+    _ = worlds.secretly(owner: ann, outsiders: [bo], () => {
+      expect add_estimate(ann_id, card, "card").int_at("id") == 2
+      expect revise(2, 1, card, "secret").status() == 200
+      order(ann, "one", revision: 2, id: 2)
+    })
+
+    // These inputs have to agree with each other, so the test wouldn't make them up.
+    for revision in 1..=2 {
+      for keys in ["one", "run"] {
+        _ = bo.post("/estimates/2/preview", order_of(keys, revision))
+        _ = order(bo, keys, revision, id: 2)
+      }
+    }
+
+    worlds.also_get(["/estimates?limit=1", "/jobs?limit=1", "/jobs?estimate_id=2"])
+  })
 }
