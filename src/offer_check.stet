@@ -1,6 +1,5 @@
 // Finds the mistakes in an offer, before it's saved. Each problem names its record by key.
 import error { Problem }
-import ./lemmas
 import ./offer { Alternative, Choice, Offer, Piece, RecordKey }
 
 // Following requirements takes time by the square of this.
@@ -57,9 +56,6 @@ pub proof fn setup_keys_differ(offered: Offer) {
   } by {
     key = setups[i].key
     prove uses(offered, key) <= 1
-    prove offered.pieces.sum(piece => uses_in_piece(piece, key)) >= 0
-    prove setups.count(setup => setup.key == key) <= 1
-    lemmas.only_one(setups, setup => setup.key == key, i, j)
   }
 }
 
@@ -128,11 +124,6 @@ fn piece_keys(piece: Piece) -> List<RecordKey> {
   prove every key: Text {
     in_choices.count(each => each == key)
       == piece.choices.sum(choice => uses_in_choice(choice, key))
-  }
-
-  prove every key: Text {
-    operations.count(each => each == key)
-      == piece.operations.count(operation => operation.key == key)
   }
 
   [piece.key] + in_choices + operations

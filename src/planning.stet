@@ -234,10 +234,6 @@ fn prune(offered: Offer, picks: Picks) -> List<Line> {
   claim every line in result { is_true_copy(line, offered, picks) }
   claim every key: Text { lines_for(result, key) <= 1 }
 
-  prove every piece in offered.pieces {
-    offer_check.has_one_quantity(piece) and picking.is_complete(piece, picks)
-  }
-
   var lines = List<Line>()
   for at, piece in offered.pieces {
     invariant every kind: LineKind, key: Text {

@@ -76,9 +76,6 @@ spec fn is_portion(line: Line, work: [Line]) -> Bool {
 pub proof fn portions_come_later(earlier: [Line], later: [Line], key: Str) {
   require every line in earlier { line.kind != :setup or line.source != key }
   claim portions_of(earlier + later, key) == portions_of(later, key)
-
-  filter_join(earlier, later, line => line.kind == :setup and line.source == key)
-  filter_none(earlier, line => line.kind == :setup and line.source == key)
 }
 
 // ## The charges
