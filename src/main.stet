@@ -17,9 +17,11 @@ import ./jobs
 import ./ordering
 import ./rejections
 import ./tracing
+import ./offer_check
 
-// Every offer is saved by one function, which only takes one that has been checked.
+// Every offer is saved by one function, which only takes one that has passed the whole check.
 claim never uses access.revisions_to_add except [estimates.add_revision]
+claim never uses offer_check.recheck except [ordering.plan]
 
 // So that its claims cover every job, only one handler saves them.
 claim never uses jobs.add except [ordering.place_order]

@@ -101,7 +101,8 @@ fn problems(offered: Offer) -> List<Problem> {
   if found.is_empty() { impossible_alternatives(offered, alternatives) } else { found }
 }
 
-fn keys_in(piece: Piece) -> List<Text> {
+// The records of a piece that a setup may be needed by.
+fn causes_in(piece: Piece) -> List<Text> {
   var keys: List<Text> = [piece.key]
   for alternative in piece.alternatives() { keys.push(alternative.key) }
   for operation in piece.operations { keys.push(operation.key) }
@@ -182,7 +183,7 @@ fn broken_links(offered: Offer) -> List<Problem> {
     }
   }
 
-  causes = Set.of(offered.pieces.flat_map(piece => keys_in(piece)))
+  causes = Set.of(offered.pieces.flat_map(piece => causes_in(piece)))
   for setup in offered.setups {
     for key in setup.needed_by.filter(key => not causes.has(key)) {
       field = "{setup.key}.needed_by.{key}"
