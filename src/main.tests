@@ -455,6 +455,27 @@ test "an option that has only been in declined pieces hasn't been rejected" {
   })
 }
 
+// Gloss has a price for each run, and 500 copies can be rushed.
+const flyer: Str = """
+  \{"pieces": [\{"key": "flyer", "name": "Flyer", "choices": [
+    \{"key": "run", "kind": "quantity", "alternatives": [
+      \{"key": "short", "name": "500 flyers", "quantity": 500},
+      \{"key": "rushed", "name": "500 flyers by Friday", "quantity": 500},
+      \{"key": "long", "name": "5,000 flyers", "quantity": 5000}]},
+    \{"key": "paper", "kind": "paper", "alternatives": [
+      \{"key": "gloss", "name": "Gloss", "price": \{"cents_per_thousand": 900}},
+      \{"key": "bulk", "name": "gloss", "price": \{"cents_per_thousand": 700}, "requires": ["long"]}]}]}]}
+  """
+
+test "an option that a choice offers twice counts once, and isn't rejected if it was chosen" {
+  with_server(() => {
+    (ann_id, ann) = join("ann", :customer)
+    expect add_estimate(ann_id, flyer).status() == 201
+    expect order(ann, "long bulk").status() == 201
+    expect tallies("").join(", ") == "500 1/1 100% 0, 5000 0/1 0% 0, Gloss 0/1 0% 0"
+  })
+}
+
 // ## Drawn offers
 
 test "drawn offers are ordered, traced and counted as they are by the model" (seed: Int) {
