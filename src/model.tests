@@ -117,15 +117,19 @@ fn portions(setup: Setup, work: [Line]) -> List<Line> {
   lines
 }
 
-// What an order adds to the report, as "kind name outcome" for each alternative.
+fn option_of(alternative: Alternative) -> Text {
+  if alternative.quantity is some(copies) { "{copies}" } else { alternative.name }
+}
+
+// What an order adds to the report, as "kind name outcome" for each option of each choice.
 pub fn outcomes(offered: Offer, picks: Set<Text>) -> List<Text> {
   var found = List<Text>()
   for piece in offered.pieces {
     is_declined = piece.choices.all(choice => picked_in(choice, picks).is_empty())
     for choice in piece.choices {
-      for each in choice.alternatives {
-        name: Text = if each.quantity is some(copies) { "{copies}" } else { each.name }
-        outcome = if picks.has(each.key) { "chosen" } else { "rejected" }
+      chosen = picked_in(choice, picks).map(each => option_of(each))
+      for name in Set.of(choice.alternatives.map(each => option_of(each))) {
+        outcome = if chosen.has(name) { "chosen" } else { "rejected" }
         found.push(
           "{choice.kind.name} {name} {if is_declined { "piece_declined" } else { outcome }}"
         )
