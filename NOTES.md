@@ -27,7 +27,7 @@
 - There are no drafts. A customer sees each revision as soon as it's saved, and can order only from the latest.
 - Any estimator or manager may edit any estimate, even after it has become a job. Its customer can't be changed, and nothing is ever deleted.
 - Staff can't order for a customer.
-- The report counts only estimates that became jobs, at the revision that was ordered. An option counts once for each choice that offered it.
+- The report counts only estimates that became jobs, at the revision that was ordered. An option counts once for each choice that offered it, even at several prices, and as chosen if any of those was picked.
 - In the report, alternatives are the same option if they have the same kind and name, whatever the case. Quantities go by their number.
 - Skipping an optional choice rejects all its alternatives. Those of a piece that was left out count as `piece_declined`, and not as offered or rejected.
 - An offer has at most 100 pieces, 100 setups and 2,000 alternatives, in a request of 4 MiB. A piece has at most 20 choices and 50 operations, a choice 100 alternatives, `requires` 20 keys and `needed_by` 200.

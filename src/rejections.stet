@@ -8,13 +8,14 @@ import server/http
 import server/owned
 import server/verbs { Verbs }
 import ./access { Customer, Manager }
-import ./offer { ChoiceKind, Offer }
+import ./offer { Choice, ChoiceKind, Offer }
 import ./picking { Picks }
 
 pub fn add_routes(edit router: http.Router<Text>) { router.read("GET /reports/rejections", report) }
 
-// Leaving out a whole piece says little about its papers or finishes, so that's counted apart.
-type Outcome = chosen | rejected | piece_declined
+// Leaving out a whole piece says little about its papers or finishes, so that's counted apart. A
+// duplicate isn't counted, since another alternative of its choice stands for the same option.
+type Outcome = chosen | rejected | piece_declined | duplicate
 Outcome is Row
 
 // Alternatives are the same option if they have the same `kind` and `name_key`.
@@ -31,26 +32,28 @@ pub fn record(edit tx: Tx, customer: Customer, job_id: Int, offered: Offer, pick
 }
 
 fn decisions(offered: Offer, picks: Picks) -> List<Decision> {
-  var found = List<Decision>()
-  for piece in offered.pieces {
+  offered.pieces.flat_map(piece => {
     if_unpicked: Outcome = if picking.orders(picks, piece) { :rejected } else { :piece_declined }
-    for choice in piece.choices {
-      for alternative in choice.alternatives {
-        name: Text = if alternative.quantity is some(copies) {
-          "{copies}"
-        } else {
-          alternative.name
-        }
+    piece.choices.flat_map(choice => decisions_in(choice, picks, if_unpicked))
+  })
+}
 
-        found.push(Decision {
-          source: alternative.key,
-          kind: choice.kind,
-          name_key: unicode.name_key(name),
-          name,
-          outcome: if picks.has(alternative.key) { :chosen } else { if_unpicked },
-        })
-      }
+fn decisions_in(choice: Choice, picks: Picks, if_unpicked: Outcome) -> List<Decision> {
+  var found = choice.alternatives.map(alternative => {
+    name: Text = if alternative.quantity is some(copies) { "{copies}" } else { alternative.name }
+    Decision {
+      source: alternative.key,
+      kind: choice.kind,
+      name_key: unicode.name_key(name),
+      name,
+      outcome: if picks.has(alternative.key) { :chosen } else { if_unpicked },
     }
+  })
+
+  // An option is counted by its picked alternative, or else by its first.
+  var counted = Set.of(found.filter(each => each.outcome == :chosen).map(each => each.name_key))
+  for edit each in found {
+    if each.outcome != :chosen and not counted.add(each.name_key) { each.outcome = :duplicate }
   }
 
   found
