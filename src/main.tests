@@ -54,6 +54,15 @@ test "a new token ends the last one" {
   })
 }
 
+test "the admin's account isn't issued a token, since that couldn't end ADMIN_TOKEN" {
+  with_server(() => {
+    for client in [admin(), join("max", :manager).1] {
+      refused = client.post("/accounts/1/token", "")
+      expect refused.status() == 409 and refused.text_at("code") == "admin_token"
+    }
+  })
+}
+
 // ## Estimates
 
 test "an estimator writes an estimate, and only its customer and staff read it" {
