@@ -63,6 +63,17 @@ test "the admin's account isn't issued a token, since that couldn't end ADMIN_TO
   })
 }
 
+test "a token that was stored for the admin is ended, and the database refuses another" {
+  issued: Sql = "update account set token_hash = 'old'"
+  test_db.run(main, database.Migrations.steps[..3], inserts: [issued], () => {
+    expect test_db.rows("select id from account where token_hash is not null").is_empty()
+    with db.Pool = db.new_pool(), db.Db = test_db.of_scene() {
+      // A check constraint's refusal doesn't name it.
+      expect refusal("update account set token_hash = 'new'") == "a value is invalid"
+    }
+  })
+}
+
 // ## Estimates
 
 test "an estimator writes an estimate, and only its customer and staff read it" {
