@@ -8,6 +8,7 @@ import server/owned
 import server/row
 import server/verbs { Verbs }
 import ./access { Manager, Role }
+import ./errors
 
 pub fn add_routes(edit router: http.Router<Text>) {
   router.change("POST /accounts", add_account)
@@ -37,6 +38,8 @@ fn list_accounts(staff: Staff<Text>, paging: owned.Wanted<100>) -> Page<Account>
 
 // The account's last token stops working.
 fn replace_token(manager: Manager, edit tx: Tx, id: Int) -> http.Response {
+  if id == access.admin_id { fail errors.admin_token() }
+
   token = auth.new_token()
   tx.must_change(
     "update {access.accounts_to_manage(manager)} set token_hash = {token.hash} where id = {id}"

@@ -19,6 +19,10 @@ pub fn already_ordered(job_id: Int) -> Error {
   error.conflict("The estimate has become job {job_id}.", code: "already_ordered")
 }
 
+pub fn admin_token() -> Error {
+  error.conflict("To replace the admin's token, change ADMIN_TOKEN.", code: "admin_token")
+}
+
 data ProblemView { field: Text, reason: Text }
 data ErrorView is Json { error: Text, code: Text?, problems: List<ProblemView> }
 
