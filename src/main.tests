@@ -266,6 +266,50 @@ test "an order that races an edit gets the old price or is refused" {
   })
 }
 
+test "someone who renews their own token as it's replaced doesn't keep the account" {
+  with_server(() => {
+    (id, max) = join("max", :manager)
+    delays = [100ms, each(0..40) * 5ms]
+    replies = tasks.map_index(2, i => {
+      wait(delays[i])
+      [admin(), max.with_slow_body(50ms)][i].post("/accounts/{id}/token", "\{}")
+    })
+
+    expect scene.with_token("heir", replies[0].text_at("token")).get("/accounts").status() == 200
+    if replies[1].status() != 401 {
+      expect scene.with_token("max", replies[1].text_at("token")).get("/accounts").status() == 401
+    }
+  })
+}
+
+test "a write that's on its way when its token is replaced is refused" {
+  with_server(() => {
+    ann = (2, ann_with_estimate())
+    (eve, max) = (join("eve", :estimator), join("max", :manager))
+    route = each(0..5)
+    (id, client) = [ann, eve, eve, max, max][route]
+    slow = client.with_slow_body(1s)
+    statuses = tasks.map_index(2, i => {
+      if i == 0 {
+        wait(500ms)
+        return admin().post("/accounts/{id}/token", "").status()
+      }
+
+      reply = match route {
+        0 => order(slow, plain)
+        1 => add_estimate(2, by: slow)
+        2 => revise(1, 1, dearer_die, by: slow)
+        3 => slow.post("/accounts", scene.new_account("friend", :manager))
+        else => slow.post("/accounts/2/token", "\{}")
+      }
+
+      reply.status()
+    })
+
+    expect statuses == [201, 401]
+  })
+}
+
 test "whatever fails during an order, a retry leaves one whole job" {
   set_time_limit(5m)
   with_server(() => {

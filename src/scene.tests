@@ -12,7 +12,7 @@ pub fn fake_keys() -> FakeKeys {
   FakeKeys.with_keys([("DATABASE_URL", "".bytes), ("ADMIN_TOKEN", admin_token.bytes)])
 }
 
-fn with_token(name: Str, token: Str) -> TestClient {
+pub fn with_token(name: Str, token: Str) -> TestClient {
   as_user(name).with_header("authorization", "Bearer {token}")
 }
 
@@ -42,8 +42,14 @@ pub fn add_estimate(
   )
 }
 
-pub fn revise(id: Int, revision: Int, offer: Str, title: Str = "Press kit") -> Reply {
-  admin().put(
+pub fn revise(
+  id: Int,
+  revision: Int,
+  offer: Str,
+  title: Str = "Press kit",
+  by: TestClient = admin(),
+) -> Reply {
+  by.put(
     "/estimates/{id}",
     """
       \{"revision": {revision}, "title": {json.quote(title)}, "offer": {offer}}
