@@ -18,23 +18,26 @@ pub type Role = customer | estimator | manager
 pub Role is Json
 pub Role is Row
 
-pub check Manager { staff: Staff<Text> }
+// An account, and the token that signed in to it. The admin's isn't stored, so it has no hash.
+pub type Login { account_id: Int, token_hash: [u8; 32]? }
 
-pub Manager is verbs.Caller<Text> {
+pub check Manager { staff: Staff<Login> }
+
+pub Manager is verbs.Caller<Login> {
   checks = ["manager"]
   role = Int(Role.manager)
 
-  fn admit(take by: Staff<Text>, _given: (), edit _tx: verbs.NoDatabase) -> Manager {
+  fn admit(take by: Staff<Login>, _given: (), edit _tx: verbs.NoDatabase) -> Manager {
     Manager { staff: by }
   }
 }
 
-pub check Customer { caller: SignedIn<Text> }
+pub check Customer { caller: SignedIn<Login> }
 
-pub Customer is verbs.Caller<Text> {
+pub Customer is verbs.Caller<Login> {
   checks = ["customer"]
 
-  fn admit(take by: SignedIn<Text>, _given: (), edit _tx: verbs.NoDatabase) -> Customer {
+  fn admit(take by: SignedIn<Login>, _given: (), edit _tx: verbs.NoDatabase) -> Customer {
     if by.role != Int(Role.customer) { fail error.forbidden() }
     Customer { caller: by }
   }
@@ -46,24 +49,28 @@ pub const admin_id = 1
 data TokenOwner is Row { id: Int, role: Role }
 
 // The admin's token is a setting. Every other is stored, as its hash.
-pub fn sign_in(request: http.SignInRequest, admin_token: keys.Key) -> auth.SignIn<Text> {
+pub fn sign_in(request: http.SignInRequest, admin_token: keys.Key) -> auth.SignIn<Login> {
   proof = auth.verify_key("ADMIN_TOKEN", request.bearer(), admin_token) catch e {
     return auth.key_unavailable(e)
   }
 
   if proof is not none {
-    return auth.by_proof_lookup(proof, _ => :found("{admin_id}", Int(Role.manager)))
+    return auth.by_proof_lookup_with_id(
+      proof,
+      _ => :found(Login { account_id: admin_id, token_hash: none }, Int(Role.manager)),
+      login => "{login.account_id}",
+    )
   }
 
-  auth.by_hash(request.bearer(), hash => {
-    owner = Accounts.whole().find_by_token<TokenOwner>("token_hash", hash) else return :unknown
-    :found("{owner.id}", Int(owner.role))
-  })
+  auth.by_hash_with_id(request.bearer(), find_login, login => "{login.account_id}")
 }
 
-pub fn account_id(staff: Staff<Text>) -> Int {
-  http.caller_of_staff(staff).id.to_int() else panic("sign_in only returns numbers")
+fn find_login(take hash: [u8; 32]) -> auth.LookupResult<Login> {
+  owner = Accounts.whole().find_by_token<TokenOwner>("token_hash", hash) else return :unknown
+  :found(Login { account_id: owner.id, token_hash: hash }, Int(owner.role))
 }
+
+pub fn account_id(staff: Staff<Login>) -> Int { staff.id.account_id }
 
 // ## Accounts
 
@@ -76,7 +83,7 @@ Accounts is tables.Shared {
 
 pub fn accounts_to_manage(_: Manager) -> sql.Writable<Accounts, sql.Everyone> { Accounts.rows() }
 
-pub fn accounts(_: Staff<Text>) -> sql.Rows<Accounts> { Accounts.rows().read_only() }
+pub fn accounts(_: Staff<Login>) -> sql.Rows<Accounts> { Accounts.rows().read_only() }
 
 // ## Estimates
 // An estimate belongs to its customer, and so does everything under it.
@@ -99,7 +106,7 @@ Revisions is tables.OfParent {
 // The estimates that a caller may read, which for staff is all of them.
 pub type Reach { rows: sql.Rows<Estimates>, parents: sql.Parents<Estimates> }
 
-pub fn reach(user: MaybeStaff<Text>) -> Reach {
+pub fn reach(user: MaybeStaff<Login>) -> Reach {
   if user.staff is some(staff) { staff_reach(staff) } else { own_reach(user.caller) }
 }
 
@@ -107,14 +114,14 @@ pub fn Customer.reach(self) -> Reach { own_reach(@caller) }
 
 pub fn Manager.reach(self) -> Reach { staff_reach(@staff) }
 
-fn staff_reach(staff: Staff<Text>) -> Reach {
+fn staff_reach(staff: Staff<Login>) -> Reach {
   Reach {
     rows: estimates_to_edit(staff).read_only(),
     parents: estimates_to_edit(staff).as_parents(),
   }
 }
 
-fn own_reach(caller: SignedIn<Text>) -> Reach {
+fn own_reach(caller: SignedIn<Login>) -> Reach {
   Reach { rows: Estimates.readable(caller.owner()), parents: Estimates.as_parents(caller.owner()) }
 }
 
@@ -122,11 +129,11 @@ pub fn Reach.estimates(self) -> sql.Rows<Estimates> { @rows }
 
 pub fn Reach.revisions(self) -> sql.Rows<Revisions> { Revisions.under(@parents).readable() }
 
-pub fn estimates_to_edit(staff: Staff<Text>) -> sql.Writable<Estimates, sql.Everyone> {
+pub fn estimates_to_edit(staff: Staff<Login>) -> sql.Writable<Estimates, sql.Everyone> {
   Estimates.whole().for_staff(staff)
 }
 
-pub fn revisions_to_add(staff: Staff<Text>) -> sql.Writable<Revisions, sql.Children> {
+pub fn revisions_to_add(staff: Staff<Login>) -> sql.Writable<Revisions, sql.Children> {
   Revisions.under(staff_reach(staff).parents).writable()
 }
 

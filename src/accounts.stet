@@ -7,10 +7,10 @@ import server/http { Created, Staff }
 import server/owned
 import server/row
 import server/verbs { Verbs }
-import ./access { Manager, Role }
+import ./access { Login, Manager, Role }
 import ./errors
 
-pub fn add_routes(edit router: http.Router<Text>) {
+pub fn add_routes(edit router: http.Router<Login>) {
   router.change("POST /accounts", add_account)
   router.read("GET /accounts", list_accounts)
 
@@ -32,7 +32,7 @@ fn add_account(manager: Manager, edit tx: Tx, new: NewAccount) -> Created<Added>
 
 data Account is Json, Row { id: Int, name: Text, role: Role }
 
-fn list_accounts(staff: Staff<Text>, paging: owned.Wanted<100>) -> Page<Account> {
+fn list_accounts(staff: Staff<Login>, paging: owned.Wanted<100>) -> Page<Account> {
   db.page<Account>(access.accounts(staff), "id", paging.page())
 }
 

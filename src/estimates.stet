@@ -9,12 +9,12 @@ import server/http { Created, MaybeStaff, Staff }
 import server/owned
 import server/row
 import server/verbs { Verbs }
-import ./access { Reach }
+import ./access { Login, Reach }
 import ./errors
 import ./offer { Name, Offer }
 import ./offer_check { CheckedOffer }
 
-pub fn add_routes(edit router: http.Router<Text>) {
+pub fn add_routes(edit router: http.Router<Login>) {
   router.with(http.Options { max_body: 4 << 20, cpu: 2s }, group => {
     group.change("POST /estimates", add_estimate)
     group.change("PUT /estimates/:id", revise)
@@ -44,7 +44,7 @@ pub fn find_revision(edit tx: Tx, reach: Reach, id: Int, number: Int) -> Revisio
 data NewEstimate is Json { customer_id: Int, title: Name, offer: Offer }
 data Saved is Json, Row { id: Int, revision: Int }
 
-fn add_estimate(staff: Staff<Text>, edit tx: Tx, new: NewEstimate) -> Created<Saved> {
+fn add_estimate(staff: Staff<Login>, edit tx: Tx, new: NewEstimate) -> Created<Saved> {
   customer = tx.one<Int>(
     "select id from {access.accounts(staff)} where id = {new.customer_id} and role = 'customer'"
   )
@@ -62,7 +62,7 @@ fn add_estimate(staff: Staff<Text>, edit tx: Tx, new: NewEstimate) -> Created<Sa
 // `revision` is the one that was edited, so that one estimator can't undo another's edit unawares.
 data Edit is Json { revision: Int, title: Name, offer: Offer }
 
-fn revise(staff: Staff<Text>, edit tx: Tx, id: Int, edited: Edit) -> Saved {
+fn revise(staff: Staff<Login>, edit tx: Tx, id: Int, edited: Edit) -> Saved {
   // The estimate is locked first, and is still at the revision that was edited.
   claim before add_revision(_, _, next, _, _) {
     any Tx.find_for_update<Estimate>(_, _, _) returned some(locked) {
@@ -84,7 +84,7 @@ fn check_offer(offered: Offer) -> CheckedOffer {
   offer_check.check(offered) catch invalid { fail errors.invalid_offer(invalid.problems) }
 }
 
-fn add_revision(staff: Staff<Text>, edit tx: Tx, saved: Saved, title: Str, checked: CheckedOffer) {
+fn add_revision(staff: Staff<Login>, edit tx: Tx, saved: Saved, title: Str, checked: CheckedOffer) {
   tx.execute("""
     insert into {access.revisions_to_add(staff).under_parent(saved.id)}
       (number, title, author_id, offer)
@@ -96,7 +96,7 @@ fn add_revision(staff: Staff<Text>, edit tx: Tx, saved: Saved, title: Str, check
 
 data Summary is Json, Row { id: Int, customer_id: Int, revision: Int, title: Text }
 
-fn list_estimates(user: MaybeStaff<Text>, paging: owned.Wanted<100>) -> Page<Summary> {
+fn list_estimates(user: MaybeStaff<Login>, paging: owned.Wanted<100>) -> Page<Summary> {
   reach = access.reach(user)
   rows: sql.Rows<Summary> = """
     select estimate.id, estimate.customer_id, estimate.revision, revision.title
@@ -109,13 +109,13 @@ fn list_estimates(user: MaybeStaff<Text>, paging: owned.Wanted<100>) -> Page<Sum
 
 data EstimateView is Json { estimate: format.Flat<Estimate>, content: format.Flat<Revision> }
 
-fn show_estimate(user: MaybeStaff<Text>, edit tx: Tx, id: Int) -> EstimateView {
+fn show_estimate(user: MaybeStaff<Login>, edit tx: Tx, id: Int) -> EstimateView {
   reach = access.reach(user)
   estimate = error.found(tx.find<Estimate>(reach.estimates(), id))
   content = row.required(find_revision(edit tx, reach, id, estimate.revision))
   EstimateView { estimate: format.Flat(estimate), content: format.Flat(content) }
 }
 
-fn show_revision(user: MaybeStaff<Text>, edit tx: Tx, id: Int, number: Int) -> Revision {
+fn show_revision(user: MaybeStaff<Login>, edit tx: Tx, id: Int, number: Int) -> Revision {
   error.found(find_revision(edit tx, access.reach(user), id, number))
 }

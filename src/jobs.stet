@@ -9,11 +9,11 @@ import server/http { MaybeStaff }
 import server/owned
 import server/row
 import server/verbs { Verbs }
-import ./access { Customer }
+import ./access { Customer, Login }
 import ./estimates { Estimate }
 import ./planning { Line }
 
-pub fn add_routes(edit router: http.Router<Text>) {
+pub fn add_routes(edit router: http.Router<Login>) {
   router.read("GET /jobs", list_jobs)
   router.with(http.Options { cpu: 2s }, group => group.query("GET /jobs/:id", show_job))
 }
@@ -47,7 +47,7 @@ pub fn add(edit tx: Tx, customer: Customer, estimate: Estimate, title: Str, line
 
 data Filter is http.Query { estimate_id: Int? = none }
 
-fn list_jobs(user: MaybeStaff<Text>, filter: Filter, paging: owned.Wanted<100>) -> Page<Job> {
+fn list_jobs(user: MaybeStaff<Login>, filter: Filter, paging: owned.Wanted<100>) -> Page<Job> {
   var rows = access.reach(user).jobs()
   if filter.estimate_id is some(id) { rows = rows.where("estimate_id = {id}") }
   db.page<Job>(rows, "id", paging.page())
@@ -56,7 +56,7 @@ fn list_jobs(user: MaybeStaff<Text>, filter: Filter, paging: owned.Wanted<100>) 
 data LineView { number: Int, line: format.Flat<Line> }
 data JobView is Json { job: format.Flat<Job>, lines: List<LineView> }
 
-fn show_job(user: MaybeStaff<Text>, edit tx: Tx, id: Int) -> JobView {
+fn show_job(user: MaybeStaff<Login>, edit tx: Tx, id: Int) -> JobView {
   reach = access.reach(user)
   job = error.found(tx.find<Job>(reach.jobs(), id))
   rows = tx.all<LineRow>("select * from {reach.lines()} where job_id = {id} order by number")

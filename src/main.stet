@@ -8,7 +8,7 @@ import system
 import server/config
 import server/db { Db, Tx }
 import server/http
-import ./access { Role }
+import ./access { Login, Role }
 import ./accounts
 import ./database
 import ./errors
@@ -27,7 +27,7 @@ claim never uses offer_check.recheck except [ordering.plan]
 claim never uses jobs.add except [ordering.place_order]
 claim never uses access.Customer.jobs_to_add except [jobs.add]
 
-fn add_routes(edit router: http.Router<Text>) {
+fn add_routes(edit router: http.Router<Login>) {
   accounts.add_routes(edit router)
   estimates.add_routes(edit router)
   ordering.add_routes(edit router)

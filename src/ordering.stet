@@ -5,7 +5,7 @@ import server/db { Tx }
 import server/http { Created, MaybeStaff }
 import server/row
 import server/verbs { Verbs }
-import ./access { Customer, Reach }
+import ./access { Customer, Login, Reach }
 import ./errors
 import ./estimates { Estimate, Revision }
 import ./jobs
@@ -14,7 +14,7 @@ import ./offer_check
 import ./planning { Line }
 import ./rejections
 
-pub fn add_routes(edit router: http.Router<Text>) {
+pub fn add_routes(edit router: http.Router<Login>) {
   router.with(http.Options { max_body: 256 << 10, cpu: 2s }, group => {
     group.query("POST /estimates/:id/preview", preview)
     group.change("POST /estimates/:id/job", place_order)
@@ -26,7 +26,7 @@ data Order is Json { revision: Int, picks: List<RecordKey> }
 
 data Preview is Json { total_cents: Int, lines: List<Line> }
 
-fn preview(user: MaybeStaff<Text>, edit tx: Tx, id: Int, order: Order) -> Preview {
+fn preview(user: MaybeStaff<Login>, edit tx: Tx, id: Int, order: Order) -> Preview {
   reach = access.reach(user)
   estimate = error.found(tx.find<Estimate>(reach.estimates(), id))
   lines = plan(revision_seen(edit tx, reach, estimate, order), order)

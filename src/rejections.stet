@@ -7,11 +7,13 @@ import server/db { Page, Tx }
 import server/http
 import server/owned
 import server/verbs { Verbs }
-import ./access { Customer, Manager }
+import ./access { Customer, Login, Manager }
 import ./offer { Choice, ChoiceKind, Offer }
 import ./picking { Picks }
 
-pub fn add_routes(edit router: http.Router<Text>) { router.read("GET /reports/rejections", report) }
+pub fn add_routes(edit router: http.Router<Login>) {
+  router.read("GET /reports/rejections", report)
+}
 
 // Leaving out a whole piece says little about its papers or finishes, so that's counted apart. A
 // duplicate isn't counted, since another alternative of its choice stands for the same option.

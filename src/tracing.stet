@@ -5,13 +5,13 @@ import server/db { Tx }
 import server/http
 import server/row
 import server/verbs { Verbs }
-import ./access { Manager }
+import ./access { Login, Manager }
 import ./estimates { Estimate }
 import ./jobs { Job }
 import ./offer { Alternative, Offer, Operation, Piece, Setup }
 import ./planning { Line }
 
-pub fn add_routes(edit router: http.Router<Text>) {
+pub fn add_routes(edit router: http.Router<Login>) {
   router.query("GET /jobs/:id/lines/:number/trace", trace_line)
 }
 
