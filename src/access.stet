@@ -6,6 +6,7 @@ import json { Json }
 import keys
 import sql { Row }
 import server/auth
+import server/db { Tx }
 import server/http { MaybeStaff, SignedIn, Staff }
 import server/tables
 import server/verbs
@@ -70,7 +71,46 @@ fn find_login(take hash: [u8; 32]) -> auth.LookupResult<Login> {
   :found(Login { account_id: owner.id, token_hash: hash }, Int(owner.role))
 }
 
-pub fn account_id(staff: Staff<Login>) -> Int { staff.id.account_id }
+// ## Callers who write
+// It takes one of these to get rows that can be written, and each holds its token.
+
+check HeldToken { account_id: Int }
+
+// A token may have been replaced since `sign_in` saw it. This fails if it has, and otherwise keeps
+// it until the commit. The lock isn't a shared one, since a stream of those could put off the
+// token's replacement forever.
+fn hold_token(edit tx: Tx, login: Login) -> HeldToken {
+  if login.token_hash is some(hash) {
+    owner =
+      tx.one<Int>("select id from {Accounts.rows()} where token_hash = {hash} for no key update")
+    if owner is none { fail error.new(401) }
+  }
+
+  HeldToken { account_id: login.account_id }
+}
+
+// A manager who is changing accounts.
+pub check AccountEditor { token: HeldToken }
+
+pub fn AccountEditor.new(edit tx: Tx, manager: Manager) -> AccountEditor {
+  AccountEditor { token: hold_token(edit tx, manager.staff.id) }
+}
+
+// One of the staff who is writing an estimate.
+pub check Author { token: HeldToken, staff: read Staff<Login> }
+
+pub fn Author.new(edit tx: Tx, staff: Staff<Login>) -> Author {
+  Author { token: hold_token(edit tx, staff.id), staff }
+}
+
+pub fn Author.account_id(self) -> Int { @token.account_id }
+
+// A customer who is ordering.
+pub check Buyer { token: HeldToken, customer: read Customer }
+
+pub fn Buyer.new(edit tx: Tx, customer: Customer) -> Buyer {
+  Buyer { token: hold_token(edit tx, customer.caller.id), customer }
+}
 
 // ## Accounts
 
@@ -81,7 +121,9 @@ Accounts is tables.Shared {
   fixed = ["role"]
 }
 
-pub fn accounts_to_manage(_: Manager) -> sql.Writable<Accounts, sql.Everyone> { Accounts.rows() }
+pub fn accounts_to_manage(_: AccountEditor) -> sql.Writable<Accounts, sql.Everyone> {
+  Accounts.rows()
+}
 
 pub fn accounts(_: Staff<Login>) -> sql.Rows<Accounts> { Accounts.rows().read_only() }
 
@@ -115,10 +157,8 @@ pub fn Customer.reach(self) -> Reach { own_reach(@caller) }
 pub fn Manager.reach(self) -> Reach { staff_reach(@staff) }
 
 fn staff_reach(staff: Staff<Login>) -> Reach {
-  Reach {
-    rows: estimates_to_edit(staff).read_only(),
-    parents: estimates_to_edit(staff).as_parents(),
-  }
+  estimates = Estimates.whole().for_staff(staff)
+  Reach { rows: estimates.read_only(), parents: estimates.as_parents() }
 }
 
 fn own_reach(caller: SignedIn<Login>) -> Reach {
@@ -129,16 +169,16 @@ pub fn Reach.estimates(self) -> sql.Rows<Estimates> { @rows }
 
 pub fn Reach.revisions(self) -> sql.Rows<Revisions> { Revisions.under(@parents).readable() }
 
-pub fn estimates_to_edit(staff: Staff<Login>) -> sql.Writable<Estimates, sql.Everyone> {
-  Estimates.whole().for_staff(staff)
+pub fn Author.estimates_to_edit(self) -> sql.Writable<Estimates, sql.Everyone> {
+  Estimates.whole().for_staff(@staff)
 }
 
-pub fn revisions_to_add(staff: Staff<Login>) -> sql.Writable<Revisions, sql.Children> {
-  Revisions.under(staff_reach(staff).parents).writable()
+pub fn Author.revisions_to_add(self) -> sql.Writable<Revisions, sql.Children> {
+  Revisions.under(staff_reach(@staff).parents).writable()
 }
 
-pub fn Customer.estimates_to_lock(self) -> sql.Writable<Estimates> {
-  Estimates.writable(@caller.owner())
+pub fn Buyer.estimates_to_lock(self) -> sql.Writable<Estimates> {
+  Estimates.writable(@customer.caller.owner())
 }
 
 // ## Jobs
@@ -165,12 +205,12 @@ pub fn Reach.jobs(self) -> sql.Rows<Jobs> { Jobs.under(@parents).readable() }
 
 pub fn Reach.lines(self) -> sql.Rows<Lines> { Lines.under(@job_parents()).readable() }
 
-pub fn Customer.jobs_to_add(self) -> sql.Writable<Jobs, sql.Children> {
-  Jobs.under(@reach().parents).writable()
+pub fn Buyer.jobs_to_add(self) -> sql.Writable<Jobs, sql.Children> {
+  Jobs.under(@customer.reach().parents).writable()
 }
 
-pub fn Customer.lines_to_add(self) -> sql.Writable<Lines, sql.Children> {
-  Lines.under(@reach().job_parents()).writable()
+pub fn Buyer.lines_to_add(self) -> sql.Writable<Lines, sql.Children> {
+  Lines.under(@customer.reach().job_parents()).writable()
 }
 
 // ## Decisions
@@ -187,6 +227,6 @@ pub fn Manager.decisions(self) -> sql.Rows<Decisions> {
   Decisions.under(@reach().job_parents()).readable()
 }
 
-pub fn Customer.decisions_to_add(self) -> sql.Writable<Decisions, sql.Children> {
-  Decisions.under(@reach().job_parents()).writable()
+pub fn Buyer.decisions_to_add(self) -> sql.Writable<Decisions, sql.Children> {
+  Decisions.under(@customer.reach().job_parents()).writable()
 }

@@ -20,12 +20,12 @@ import ./tracing
 import ./offer_check
 
 // Every offer is saved by one function, which only takes one that has passed the whole check.
-claim never uses access.revisions_to_add except [estimates.add_revision]
+claim never uses access.Author.revisions_to_add except [estimates.add_revision]
 claim never uses offer_check.recheck except [ordering.plan]
 
 // So that its claims cover every job, only one handler saves them.
 claim never uses jobs.add except [ordering.place_order]
-claim never uses access.Customer.jobs_to_add except [jobs.add]
+claim never uses access.Buyer.jobs_to_add except [jobs.add]
 
 fn add_routes(edit router: http.Router<Login>) {
   accounts.add_routes(edit router)
