@@ -17,6 +17,7 @@
 7. No other customer sees or orders from my estimate, or sees my job.
 8. I pay for each alternative and operation once, at its price for my quantity of its piece.
 9. The report counts each order as it was placed, and nothing changes that later.
+10. Once my token has been replaced, nothing more is saved with the old one, even by a request that was already on its way.
 
 ## Other rules
 - A line's price is rounded to the nearest cent, and a half rounds up. There's one currency, and no tax or discount.
@@ -27,6 +28,7 @@
 - There are no drafts. A customer sees each revision as soon as it's saved, and can order only from the latest.
 - Any estimator or manager may edit any estimate, even after it has become a job. Its customer can't be changed, and nothing is ever deleted.
 - Staff can't order for a customer.
+- One account's writes take turns, apart from the admin's. A read that's under way when its token is replaced still gets its reply.
 - The report counts only estimates that became jobs, at the revision that was ordered. An option counts once for each choice that offered it, even at several prices, and as chosen if any of those was picked.
 - In the report, alternatives are the same option if they have the same kind and name, whatever the case. Quantities go by their number.
 - Skipping an optional choice rejects all its alternatives. Those of a piece that was left out count as `piece_declined`, and not as offered or rejected.

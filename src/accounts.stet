@@ -7,7 +7,7 @@ import server/http { Created, Staff }
 import server/owned
 import server/row
 import server/verbs { Verbs }
-import ./access { Login, Manager, Role }
+import ./access { AccountEditor, Login, Manager, Role }
 import ./errors
 
 pub fn add_routes(edit router: http.Router<Login>) {
@@ -24,8 +24,9 @@ data NewAccount is Json { name: Name, role: Role }
 data Added is Json, Row { id: Int }
 
 fn add_account(manager: Manager, edit tx: Tx, new: NewAccount) -> Created<Added> {
+  editor = AccountEditor(edit tx, manager)
   Created(row.required(tx.execute_one<Added>("""
-    insert into {access.accounts_to_manage(manager)} (name, role) values ({new.name}, {new.role})
+    insert into {access.accounts_to_manage(editor)} (name, role) values ({new.name}, {new.role})
     returning id
     """)))
 }
@@ -40,9 +41,10 @@ fn list_accounts(staff: Staff<Login>, paging: owned.Wanted<100>) -> Page<Account
 fn replace_token(manager: Manager, edit tx: Tx, id: Int) -> http.Response {
   if id == access.admin_id { fail errors.admin_token() }
 
+  editor = AccountEditor(edit tx, manager)
   token = auth.new_token()
   tx.must_change(
-    "update {access.accounts_to_manage(manager)} set token_hash = {token.hash} where id = {id}"
+    "update {access.accounts_to_manage(editor)} set token_hash = {token.hash} where id = {id}"
   )
   http.json_with_token(201, "token", token)
 }

@@ -9,7 +9,7 @@ import server/http { Created, MaybeStaff, Staff }
 import server/owned
 import server/row
 import server/verbs { Verbs }
-import ./access { Login, Reach }
+import ./access { Author, Login, Reach }
 import ./errors
 import ./offer { Name, Offer }
 import ./offer_check { CheckedOffer }
@@ -45,17 +45,18 @@ data NewEstimate is Json { customer_id: Int, title: Name, offer: Offer }
 data Saved is Json, Row { id: Int, revision: Int }
 
 fn add_estimate(staff: Staff<Login>, edit tx: Tx, new: NewEstimate) -> Created<Saved> {
+  author = Author(edit tx, staff)
   customer = tx.one<Int>(
     "select id from {access.accounts(staff)} where id = {new.customer_id} and role = 'customer'"
   )
   customer_id = error.check_field("customer_id", customer, "isn't a customer's")
 
   saved = row.required(tx.execute_one<Saved>("""
-    insert into {access.estimates_to_edit(staff)} (customer_id, revision) values ({customer_id}, 1)
+    insert into {author.estimates_to_edit()} (customer_id, revision) values ({customer_id}, 1)
     returning id, revision
     """))
 
-  add_revision(staff, edit tx, saved, new.title, check_offer(new.offer))
+  add_revision(author, edit tx, saved, new.title, check_offer(new.offer))
   Created(saved)
 }
 
@@ -70,12 +71,13 @@ fn revise(staff: Staff<Login>, edit tx: Tx, id: Int, edited: Edit) -> Saved {
     }
   }
 
-  estimates = access.estimates_to_edit(staff)
+  author = Author(edit tx, staff)
+  estimates = author.estimates_to_edit()
   estimate = error.found(tx.find_for_update<Estimate>(estimates, id))
   if edited.revision != estimate.revision { fail errors.stale_revision(estimate.revision) }
 
   saved = Saved { id, revision: estimate.revision + 1 }
-  add_revision(staff, edit tx, saved, edited.title, check_offer(edited.offer))
+  add_revision(author, edit tx, saved, edited.title, check_offer(edited.offer))
   tx.must_change("update {estimates} set revision = {saved.revision} where id = {id}")
   saved
 }
@@ -84,11 +86,11 @@ fn check_offer(offered: Offer) -> CheckedOffer {
   offer_check.check(offered) catch invalid { fail errors.invalid_offer(invalid.problems) }
 }
 
-fn add_revision(staff: Staff<Login>, edit tx: Tx, saved: Saved, title: Str, checked: CheckedOffer) {
+fn add_revision(author: Author, edit tx: Tx, saved: Saved, title: Str, checked: CheckedOffer) {
   tx.execute("""
-    insert into {access.revisions_to_add(staff).under_parent(saved.id)}
+    insert into {author.revisions_to_add().under_parent(saved.id)}
       (number, title, author_id, offer)
-    values ({saved.revision}, {title}, {access.account_id(staff)}, {json.AsText(copy checked.offer)})
+    values ({saved.revision}, {title}, {author.account_id()}, {json.AsText(copy checked.offer)})
     """)
 }
 

@@ -9,7 +9,7 @@ import server/http { MaybeStaff }
 import server/owned
 import server/row
 import server/verbs { Verbs }
-import ./access { Customer, Login }
+import ./access { Buyer, Login }
 import ./estimates { Estimate }
 import ./planning { Line }
 
@@ -32,16 +32,16 @@ pub Job is Row
 
 data LineRow is Row { number: Int, line: Line }
 
-pub fn add(edit tx: Tx, customer: Customer, estimate: Estimate, title: Str, lines: [Line]) -> Job {
+pub fn add(edit tx: Tx, buyer: Buyer, estimate: Estimate, title: Str, lines: [Line]) -> Job {
   job = row.required(tx.execute_one<Job>("""
-    insert into {customer.jobs_to_add().under_parent(estimate.id)}
+    insert into {buyer.jobs_to_add().under_parent(estimate.id)}
       (revision, title, total_cents, line_count)
     values ({estimate.revision}, {title}, {planning.total_cents(lines)}, {lines.size})
     returning *
     """))
 
   rows = List.filled_by(lines.size, at => LineRow { number: at + 1, line: lines[at] })
-  _ = tx.insert_all(customer.lines_to_add().under_parent(job.id), rows)
+  _ = tx.insert_all(buyer.lines_to_add().under_parent(job.id), rows)
   job
 }
 

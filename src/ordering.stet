@@ -5,7 +5,7 @@ import server/db { Tx }
 import server/http { Created, MaybeStaff }
 import server/row
 import server/verbs { Verbs }
-import ./access { Customer, Login, Reach }
+import ./access { Buyer, Customer, Login, Reach }
 import ./errors
 import ./estimates { Estimate, Revision }
 import ./jobs
@@ -55,16 +55,18 @@ fn place_order(customer: Customer, edit tx: Tx, id: Int, order: Order) -> Create
     }
   }
 
+  buyer = Buyer(edit tx, customer)
+
   // An edit takes the same lock, so the revision stays the latest until the job is saved.
-  estimate = error.found(tx.find_for_update<Estimate>(customer.estimates_to_lock(), id))
+  estimate = error.found(tx.find_for_update<Estimate>(buyer.estimates_to_lock(), id))
   reach = customer.reach()
   if tx.one<Int>("select id from {reach.jobs()} where estimate_id = {id}") is some(job_id) {
     fail errors.already_ordered(job_id)
   }
 
   revision = revision_seen(edit tx, reach, estimate, order)
-  job = jobs.add(edit tx, customer, estimate, revision.title, plan(revision, order))
-  rejections.record(edit tx, customer, job.id, revision.offer.value, Set.of(order.picks))
+  job = jobs.add(edit tx, buyer, estimate, revision.title, plan(revision, order))
+  rejections.record(edit tx, buyer, job.id, revision.offer.value, Set.of(order.picks))
   Created(Placed { id: job.id, total_cents: job.total_cents })
 }
 

@@ -7,7 +7,7 @@ import server/db { Page, Tx }
 import server/http
 import server/owned
 import server/verbs { Verbs }
-import ./access { Customer, Login, Manager }
+import ./access { Buyer, Login, Manager }
 import ./offer { Choice, ChoiceKind, Offer }
 import ./picking { Picks }
 
@@ -29,8 +29,8 @@ data Decision is Row {
   outcome: Outcome,
 }
 
-pub fn record(edit tx: Tx, customer: Customer, job_id: Int, offered: Offer, picks: Picks) {
-  _ = tx.insert_all(customer.decisions_to_add().under_parent(job_id), decisions(offered, picks))
+pub fn record(edit tx: Tx, buyer: Buyer, job_id: Int, offered: Offer, picks: Picks) {
+  _ = tx.insert_all(buyer.decisions_to_add().under_parent(job_id), decisions(offered, picks))
 }
 
 fn decisions(offered: Offer, picks: Picks) -> List<Decision> {
