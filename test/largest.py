@@ -1,5 +1,5 @@
 #!/usr/bin/env python3
-"""Sends the built server an offer with the most records allowed, which just fits in 4 MiB."""
+"""Sends the built server offers with the most records and links that fit in 4 MiB."""
 import json
 import os
 import subprocess
@@ -70,7 +70,7 @@ def setup(number):
     }
 
 
-def check():
+def check_most_records():
     customer_id = call(ADMIN, "POST", "/accounts", {"name": "ann", "role": "customer"})["id"]
     ann = call(ADMIN, "POST", f"/accounts/{customer_id}/token")["token"]
     offer = {"pieces": [piece(at) for at in range(100)], "setups": [setup(at) for at in range(100)]}
@@ -95,6 +95,24 @@ def check():
     assert len(call(ADMIN, "GET", f"/reports/rejections?after={page['next']}")["items"]) == 100
 
 
+def check_most_broken_links():
+    pieces = [
+        {
+            "key": f"p{number}",
+            "name": "p",
+            "choices": [],
+            "operations": [
+                {"key": f"o{number}-{at}", "name": "o", "needed_by": ["x"] * 200} for at in range(50)
+            ],
+        }
+        for number in range(98)
+    ]
+    estimate = {"customer_id": 2, "title": "Broken", "offer": {"pieces": pieces}}
+    status, body = send(ADMIN, "POST", "/estimates", estimate)
+    assert status == 422, (status, body)
+    assert body["problems"][0]["field"] == "o0-0.needed_by.x"
+
+
 def wait_for_server():
     for _ in range(300):
         try:
@@ -107,7 +125,8 @@ def wait_for_server():
 server = subprocess.Popen([os.environ["PROGRAM"]], env={**os.environ, "ADMIN_TOKEN": ADMIN})
 try:
     wait_for_server()
-    check()
+    check_most_records()
+    check_most_broken_links()
 finally:
     server.terminate()
     server.wait()
