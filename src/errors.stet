@@ -3,11 +3,15 @@ import error { Error, Problem }
 import json { Json }
 import server/http
 
-pub fn invalid_offer(take problems: List<Problem>) -> Error {
+// A request can have a million mistakes. A reply lists as many as the library's 400 does.
+pub const max_problems = 100
+pub type Problems = List<Problem> where it.size <= max_problems
+
+pub fn invalid_offer(take problems: Problems) -> Error {
   error.with_problems(error.new(422, "The offer has mistakes.", code: "invalid_offer"), problems)
 }
 
-pub fn invalid_picks(take problems: List<Problem>) -> Error {
+pub fn invalid_picks(take problems: Problems) -> Error {
   error.with_problems(error.new(422, "That can't be ordered.", code: "invalid_picks"), problems)
 }
 

@@ -1,5 +1,6 @@
 // Finds the mistakes in an offer, before it's saved. Each problem names its record by key.
 import error { Problem }
+import ./errors { Problems }
 import ./offer { Alternative, Choice, Offer, Piece, RecordKey }
 
 // Following requirements takes time by the square of this.
@@ -162,8 +163,8 @@ fn repeated_keys(offered: Offer) -> List<Problem> {
   })
 }
 
-fn broken_links(offered: Offer) -> List<Problem> {
-  var found = List<Problem>()
+fn broken_links(offered: Offer) -> Problems {
+  var found: Problems = []
   alternative_keys = offered.alternative_keys()
   for piece in offered.pieces {
     alternatives = piece.alternatives()
