@@ -7,12 +7,20 @@ import server/http
 pub const max_problems = 100
 pub type Problems = List<Problem> where it.size <= max_problems
 
-pub fn invalid_offer(take problems: Problems) -> Error {
-  error.with_problems(error.new(422, "The offer has mistakes.", code: "invalid_offer"), problems)
+fn first_of(problems: [Problem]) -> Problems { problems.first_items(max_problems) }
+
+pub fn invalid_offer(problems: [Problem]) -> Error {
+  error.with_problems(
+    error.new(422, "The offer has mistakes.", code: "invalid_offer"),
+    first_of(problems),
+  )
 }
 
-pub fn invalid_picks(take problems: Problems) -> Error {
-  error.with_problems(error.new(422, "That can't be ordered.", code: "invalid_picks"), problems)
+pub fn invalid_picks(problems: [Problem]) -> Error {
+  error.with_problems(
+    error.new(422, "That can't be ordered.", code: "invalid_picks"),
+    first_of(problems),
+  )
 }
 
 pub fn stale_revision(latest: Int) -> Error {
@@ -30,7 +38,7 @@ pub fn admin_token() -> Error {
 data ProblemView { field: Text, reason: Text }
 data ErrorView is Json { error: Text, code: Text?, problems: List<ProblemView> }
 
-// This is the library's usual reply, with a list of all that's wrong with the input.
+// This is the library's usual reply, with a list of what's wrong with the input.
 pub fn respond(request: http.Request, failure: Error) -> http.Response {
   problems =
     failure.problems().map(each => ProblemView { field: each.field, reason: "{each.reason}" })

@@ -172,6 +172,14 @@ test "a preview prices the picks, or says what's wrong with them" {
   })
 }
 
+test "a reply lists the first 100 problems" {
+  with_server(() => {
+    keys = List.filled_by(101, at => "x{at}").join(" ")
+    refused = ann_with_estimate().post("/estimates/1/preview", order_of(keys))
+    expect refused.int_at("problems.size") == 100 and refused.text_at("problems.99.field") == "x99"
+  })
+}
+
 fn order(client: TestClient, keys: Str, revision: Int = 1, id: Int = 1) -> Reply {
   client.post("/estimates/{id}/job", order_of(keys, revision))
 }

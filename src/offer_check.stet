@@ -1,6 +1,6 @@
 // Finds the mistakes in an offer, before it's saved. Each problem names its record by key.
 import error { Problem }
-import ./errors { Problems }
+import ./errors { Problems, max_problems }
 import ./offer { Alternative, Choice, Offer, Piece, RecordKey }
 
 // Following requirements takes time by the square of this.
@@ -171,7 +171,7 @@ fn broken_links(offered: Offer) -> Problems {
     for alternative in alternatives {
       for key in alternative.requires.filter(key => not alternative_keys.has(key)) {
         field = "{alternative.key}.requires.{key}"
-        found.push(Problem { field, reason: "isn't an alternative" })
+        add_if_room(edit found, Problem { field, reason: "isn't an alternative" })
       }
     }
 
@@ -179,7 +179,10 @@ fn broken_links(offered: Offer) -> Problems {
     for operation in piece.operations {
       for key in operation.needed_by.filter(key => key != piece.key and not own_keys.has(key)) {
         field = "{operation.key}.needed_by.{key}"
-        found.push(Problem { field, reason: "isn't this piece or one of its alternatives" })
+        add_if_room(edit found, Problem {
+          field,
+          reason: "isn't this piece or one of its alternatives",
+        })
       }
     }
   }
@@ -188,11 +191,18 @@ fn broken_links(offered: Offer) -> Problems {
   for setup in offered.setups {
     for key in setup.needed_by.filter(key => not causes.has(key)) {
       field = "{setup.key}.needed_by.{key}"
-      found.push(Problem { field, reason: "isn't a piece, an alternative or an operation" })
+      add_if_room(edit found, Problem {
+        field,
+        reason: "isn't a piece, an alternative or an operation",
+      })
     }
   }
 
   found
+}
+
+fn add_if_room(edit found: Problems, take problem: Problem) {
+  if found.size < max_problems { found.push(problem) }
 }
 
 // Prices and portions depend on a piece's quantity, so each order has to settle on exactly one.
