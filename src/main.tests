@@ -30,6 +30,14 @@ test "the admin adds an account, and a stranger can't" {
   })
 }
 
+test "an account's name can't be blank" {
+  with_server(() => {
+    for name in ["", "   ", "\u{a0}"] {
+      expect admin().post("/accounts", scene.new_account(name, :customer)).status() == 400
+    }
+  })
+}
+
 test "only managers add accounts and hand out tokens, and only staff list accounts" {
   with_server(() => {
     (_, ann) = join("ann", :customer)
