@@ -9,6 +9,7 @@ import server/row
 import server/verbs { Verbs }
 import ./access { AccountEditor, Login, Manager, Role }
 import ./errors
+import ./offer { Name }
 
 pub fn add_routes(edit router: http.Router<Login>) {
   router.change("POST /accounts", add_account)
@@ -17,8 +18,6 @@ pub fn add_routes(edit router: http.Router<Login>) {
   // A token is never stored, so a retry can't be sent the same one. It gets a new one.
   router.change("POST /accounts/:id/token", replace_token, key: :ignored)
 }
-
-type Name = Text where 1 <= it.char_count() <= 200
 
 data NewAccount is Json { name: Name, role: Role }
 data Added is Json, Row { id: Int }
