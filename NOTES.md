@@ -1,6 +1,9 @@
 # Notes
 
 ## Open questions
+- **Should an offer that nobody can order be refused?** The spec doesn't say. Today each alternative is checked alone, with what it requires. So if every quantity requires matte and every alternative of a required finish requires gloss, the offer is saved, and each order is refused. Finding all such offers takes a search, which would have to give up on some large ones.
+- **Should older orders be counted again for the report?** Those saved before 8 January 2027 count an option once for each alternative, and not for each choice. That only matters where a choice had a name or a quantity twice. Today they're left, since a migration would have to change decisions that are final.
+- **Should a manager be able to act as anyone?** The spec has no sign-in. Today a manager issues each token and sees it, so could order as a customer, or replace another manager's token. The alternative is for people to set their own passwords.
 - **May a customer leave out a whole piece?** The spec speaks of "any chosen piece", but also of "each required choice". Today a piece has to be ordered unless the estimator marks it optional, and a required choice binds only in a piece that's ordered.
 - **How is a shared setup divided?** The spec only says that the portions add up. Today it's divided equally among the ordered pieces that need it, or by their quantities if the estimator says so.
 - **Should a pick bring in what it requires?** Today it doesn't. The order is refused, and the reply names what's missing, so that nobody pays for an option that they didn't pick.

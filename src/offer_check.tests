@@ -54,12 +54,20 @@ fn with_gloss_requiring(keys: Str) -> Offer {
   folders_with(`"key": "gloss",`, "\"key\": \"gloss\", \"requires\": {keys},")
 }
 
-test "an alternative that nobody could pick is refused" {
+test "an alternative that takes two picks from one choice is refused" {
   expect report(with_gloss_requiring(`["emboss"]`)) == "foil takes two picks from one choice"
   for keys in [`["matte"]`, `["square", "round"]`] {
     expect problems(with_gloss_requiring(keys)).map(problem => problem.field).join(" ")
       == "gloss foil tag-gloss"
   }
+}
+
+// NOTES.md asks whether this should be refused.
+test "an offer is accepted even if its required choices can't all be settled together" {
+  var offered = folders()
+  for edit run in offered.pieces[1].choices[0].alternatives { run.requires = ["matte"] }
+  for edit corners in offered.pieces[1].choices[1].alternatives { corners.requires = ["gloss"] }
+  expect report(offered) == ""
 }
 
 test "alternatives may require each other" { expect report(with_gloss_requiring(`["foil"]`)) == "" }
@@ -75,7 +83,7 @@ test "an offer has at most 2,000 alternatives" {
   expect report(Offer { pieces: List.filled(20, piece) }) == "pieces have over 2000 alternatives"
 }
 
-test "a drawn offer is accepted just when each alternative could be picked" (seed: Int) {
+test "a drawn offer is accepted unless an alternative takes two picks from one choice" (seed: Int) {
   var rng = random.new(seed)
   for _ in 0..20 {
     offered = drawn.offer(edit rng)
