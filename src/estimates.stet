@@ -64,11 +64,14 @@ fn add_estimate(staff: Staff<Login>, edit tx: Tx, new: NewEstimate) -> Created<S
 data Edit is Json { revision: Int, title: Name, offer: Offer }
 
 fn revise(staff: Staff<Login>, edit tx: Tx, id: Int, edited: Edit) -> Saved {
-  // The estimate is locked first, and is still at the revision that was edited.
-  claim before add_revision(_, _, next, _, _) {
-    any Tx.find_for_update<Estimate>(_, _, _) returned some(locked) {
-      locked.revision == edited.revision and next.revision == locked.revision + 1
-    }
+  // The edited offer is added to an estimate that's locked, and still at the edited revision.
+  claim before add_revision(_, _, next, _, checked) {
+    checked.offer == edited.offer
+      and any Tx.find_for_update<Estimate>(_, _, _) returned some(locked) {
+        next.id == locked.id
+          and locked.revision == edited.revision
+          and next.revision == locked.revision + 1
+      }
   }
 
   author = Author(edit tx, staff)
@@ -76,7 +79,7 @@ fn revise(staff: Staff<Login>, edit tx: Tx, id: Int, edited: Edit) -> Saved {
   estimate = error.found(tx.find_for_update<Estimate>(estimates, id))
   if edited.revision != estimate.revision { fail errors.stale_revision(estimate.revision) }
 
-  saved = Saved { id, revision: estimate.revision + 1 }
+  saved = Saved { id: estimate.id, revision: estimate.revision + 1 }
   add_revision(author, edit tx, saved, edited.title, check_offer(edited.offer))
   tx.must_change("update {estimates} set revision = {saved.revision} where id = {id}")
   saved
