@@ -610,6 +610,7 @@ fn reported_outcomes() -> Map<Text, Int> {
 // ## Access
 
 fn set_up_customer(name: Str) -> access_test.Customer {
+  (_, estimator) = join("{name}-estimator", :estimator)
   (customer_id, customer) = join(name, :customer)
   offered = folders_json
     .replace("Pocket folder", "{name}'s folder")
@@ -624,7 +625,13 @@ fn set_up_customer(name: Str) -> access_test.Customer {
 
   access_test.Customer {
     people: [customer],
-    staff: [admin()],
+    staff: [admin(), estimator],
+    refused: [
+      (estimator, "POST /accounts/*"),
+      (estimator, "POST /estimates/:id/job"),
+      (estimator, "/jobs/:id/lines/*"),
+      (estimator, "/reports/*"),
+    ],
     staff_only: [
       "/accounts/*",
       "POST /estimates",
