@@ -83,7 +83,7 @@ fn hold_token(edit tx: Tx, login: Login) -> HeldToken {
   if login.token_hash is some(hash) {
     owner =
       tx.one<Int>("select id from {Accounts.rows()} where token_hash = {hash} for no key update")
-    if owner is none { fail error.new(401) }
+    if owner is none { fail error.new(401, "sign in to do this") }
   }
 
   HeldToken { account_id: login.account_id }
