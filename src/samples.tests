@@ -1,6 +1,8 @@
 // The offer that README.md and most tests use.
 import json
 import ./offer { Offer }
+import ./offer_check
+import ./planning { Line }
 
 pub const folders_json: Str = embed "../examples/folders.json"
 
@@ -13,3 +15,11 @@ pub fn folders_with(before: Str, after: Str) -> Offer {
 }
 
 pub fn picks(keys: Str) -> Set<Text> { Set.of(keys.words().map(key => copy key)) }
+
+// The picks that the tests of changes start from, with and without the foil.
+pub const foil_kit: Str = "folder-500 gloss foil insert-2000 round"
+pub const plain_kit: Str = "folder-500 gloss insert-2000 round"
+
+pub fn planned(keys: Str, offered: Offer = folders()) -> List<Line> {
+  planning.plan(offer_check.check(offered), picks(keys))
+}
