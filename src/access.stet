@@ -191,6 +191,14 @@ Jobs is tables.OfParent {
   parent_column = "estimate_id"
 }
 
+pub type Versions {}
+
+Versions is tables.OfParent {
+  Parent = Jobs
+  name = "job_version"
+  parent_column = "job_id"
+}
+
 pub type Lines {}
 
 Lines is tables.OfParent {
@@ -203,10 +211,16 @@ fn Reach.job_parents(self) -> sql.Parents<Jobs> { Jobs.under(@parents).as_parent
 
 pub fn Reach.jobs(self) -> sql.Rows<Jobs> { Jobs.under(@parents).readable() }
 
+pub fn Reach.versions(self) -> sql.Rows<Versions> { Versions.under(@job_parents()).readable() }
+
 pub fn Reach.lines(self) -> sql.Rows<Lines> { Lines.under(@job_parents()).readable() }
 
 pub fn Buyer.jobs_to_add(self) -> sql.Writable<Jobs, sql.Children> {
   Jobs.under(@customer.reach().parents).writable()
+}
+
+pub fn Buyer.versions_to_add(self) -> sql.Writable<Versions, sql.Children> {
+  Versions.under(@customer.reach().job_parents()).writable()
 }
 
 pub fn Buyer.lines_to_add(self) -> sql.Writable<Lines, sql.Children> {

@@ -143,5 +143,104 @@ pub Migrations is db.Schema {
           add constraint admin_has_no_stored_token check (id <> 1 or token_hash is null)
         """,
     ).ignorable(),
+
+    // What a job had becomes its version 1. An older build would show canceled work as if it stood,
+    // so it mustn't start again.
+    db.step(
+      "create_job_version",
+      """
+        alter table job add unique (id, estimate_id);
+        create table job_version (
+          job_id bigint not null,
+          version bigint not null,
+          status text not null check (status in ('open', 'canceled')),
+          estimate_id bigint not null,
+          revision bigint not null,
+          title text not null,
+          total_cents bigint not null,
+          line_count bigint not null check ((line_count = 0) = (status = 'canceled')),
+          unused_setups jsonb not null,
+          owed_cents bigint not null,
+          difference_cents bigint not null,
+          created_at timestamptz not null default now(),
+          primary key (job_id, version),
+          foreign key (job_id, estimate_id) references job (id, estimate_id),
+          foreign key (estimate_id, revision) references revision);
+        insert into job_version
+          select id, 1, 'open', estimate_id, revision, title, total_cents, line_count, '[]',
+            total_cents, total_cents, created_at
+          from job;
+        alter table job_line add column version bigint not null default 1;
+        alter table job_line
+          alter column version drop default,
+          drop constraint job_line_job_id_fkey,
+          drop constraint job_line_pkey,
+          drop constraint copied_once,
+          add foreign key (job_id, version) references job_version,
+          add primary key (job_id, version, number),
+          add constraint copied_once unique (job_id, version, source, piece)
+        """,
+    ).block_rollback(),
+    db_rules.on_update("version_is_final", "job_version", "false"),
+    db_rules.on_delete("version_is_kept", "job_version", "false"),
+    db_rules.always(
+      "version_adds_up",
+      "job_version",
+      """
+        (total_cents, line_count) = (
+          select coalesce(sum(cents), 0), count(*) from job_line
+          where job_id = job_version.job_id and version = job_version.version)
+        and owed_cents = total_cents + (
+          select coalesce(sum((setup ->> 'cents')::bigint), 0)
+          from jsonb_array_elements(job_version.unused_setups) setup)
+        """,
+    ),
+
+    // So a job's differences add up to what it owes, and nothing follows a cancellation.
+    db_rules.on_insert(
+      "version_follows_the_last",
+      "job_version",
+      """
+        new.owed_cents - new.difference_cents = case when new.version = 1 then 0 else (
+          select owed_cents from job_version
+          where job_id = new.job_id and version = new.version - 1 and status = 'open') end
+        """,
+    ),
+
+    // These are the earlier rules about decisions, for version 1.
+    db_rules.always(
+      "order_has_its_decisions",
+      "job",
+      """
+        (select array_agg(source order by source) from decision where job_id = job.id) = (
+          select (select array_agg(key order by key) from jsonb_array_elements_text(
+            jsonb_path_query_array(revision.offer, '$.pieces[*].choices[*].alternatives[*].key')) key)
+          from revision where estimate_id = job.estimate_id and number = (
+            select revision from job_version where job_id = job.id and version = 1))
+        """,
+    ),
+    db_rules.always(
+      "order_has_what_was_chosen",
+      "job",
+      """
+        (select array_agg(source order by source) from job_line
+          where job_id = job.id and version = 1 and kind = 'alternative')
+        = (select array_agg(source order by source) from decision
+          where job_id = job.id and outcome = 'chosen')
+        """,
+    ),
+    db_rules.drop("job_adds_up"),
+    db_rules.drop("job_has_its_decisions"),
+    db_rules.drop("job_has_what_was_chosen"),
+
+    // An older build that's still running now fails to show a job, rather than mix its versions.
+    db.step(
+      "drop_what_versions_have",
+      """
+        alter table job
+          drop column revision, drop column title, drop column total_cents, drop column line_count,
+          drop column created_at
+        """,
+    ),
   ]
 }

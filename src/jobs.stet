@@ -1,5 +1,5 @@
-// Saves and shows jobs. A job is a copy that's written once, and showing it reads nothing from its
-// estimate's offer.
+// Saves and shows jobs. Each version of a job is a copy that's written once, and showing it reads
+// nothing from its estimate's offer.
 import error
 import format
 import json { Json }
@@ -9,57 +9,142 @@ import server/http { MaybeStaff }
 import server/owned
 import server/row
 import server/verbs { Verbs }
-import ./access { Buyer, Login }
+import ./access { Buyer, Login, Reach }
+import ./billing { Bill, MadeSetup }
 import ./estimates { Estimate }
 import ./planning { Line }
 
 pub fn add_routes(edit router: http.Router<Login>) {
   router.read("GET /jobs", list_jobs)
-  router.with(http.Options { cpu: 2s }, group => group.query("GET /jobs/:id", show_job))
+  router.with(http.Options { cpu: 2s }, group => {
+    group.query("GET /jobs/:id", show_job)
+    group.query("GET /jobs/:id/versions/:number", show_version)
+  })
 }
 
-pub data Job {
-  id: Int,
+pub type Status = open | canceled
+pub Status is Row
+
+pub data Version {
+  id: Int,  // The job's.
+  version: Int,
+  status: Status,
   estimate_id: Int,
   revision: Int,
   title: Text,
   total_cents: Int,
+  unused_setups: json.AsText<List<MadeSetup>>,
+  owed_cents: Int,
+  difference_cents: Int,
   created_at: Moment,
 }
 
-pub Job is Json
-pub Job is Row
+pub Version is Json
+pub Version is Row
 
-data LineRow is Row { number: Int, line: Line }
+// ## Saving
 
-pub fn add(edit tx: Tx, buyer: Buyer, estimate: Estimate, title: Str, lines: [Line]) -> Job {
-  job = row.required(tx.execute_one<Job>("""
-    insert into {buyer.jobs_to_add().under_parent(estimate.id)}
-      (revision, title, total_cents, line_count)
-    values ({estimate.revision}, {title}, {planning.total_cents(lines)}, {lines.size})
-    returning *
-    """))
+// Which version of which job is being added, and where its lines come from.
+pub data Heading {
+  id: Int,
+  version: Int,
+  status: Status,
+  estimate_id: Int,
+  revision: Int,
+  title: Text,
+}
 
-  rows = List.filled_by(lines.size, at => LineRow { number: at + 1, line: lines[at] })
-  _ = tx.insert_all(buyer.lines_to_add().under_parent(job.id), rows)
-  job
+data LineRow is Row { version: Int, number: Int, line: Line }
+
+// Adds the job that an order makes, with its version 1, and returns its id.
+pub fn add(edit tx: Tx, buyer: Buyer, estimate: Estimate, title: Str, lines: [Line]) -> Int {
+  id = row.required(
+    tx.execute_one<Int>(
+      "insert into {buyer.jobs_to_add().under_parent(estimate.id)} (id) values (default) returning id"
+    )
+  )
+  heading = Heading {
+    id,
+    version: 1,
+    status: :open,
+    estimate_id: estimate.id,
+    revision: estimate.revision,
+    title,
+  }
+
+  add_version(edit tx, buyer, heading, billing.bill(lines, [], 0))
+  id
+}
+
+pub fn add_version(edit tx: Tx, buyer: Buyer, heading: Heading, bill: Bill) {
+  tx.execute("""
+    insert into {buyer.versions_to_add().under_parent(heading.id)}
+      (version, status, estimate_id, revision, title, total_cents, line_count, unused_setups,
+        owed_cents, difference_cents)
+    values ({heading.version}, {heading.status}, {heading.estimate_id}, {heading.revision},
+      {heading.title}, {bill.total_cents}, {bill.lines.size},
+      {json.AsText(copy bill.unused_setups)}, {bill.owed_cents}, {bill.difference_cents})
+    """)
+
+  rows = List.filled_by(bill.lines.size, at => LineRow {
+    version: heading.version,
+    number: at + 1,
+    line: bill.lines[at],
+  })
+
+  _ = tx.insert_all(buyer.lines_to_add().under_parent(heading.id), rows)
+}
+
+// ## Reading
+
+fn latest_versions(reach: Reach, jobs: sql.Rows<access.Jobs>) -> sql.Rows<Version> {
+  """
+    select job.id, latest.* from {jobs} cross join lateral (
+      select * from {reach.versions()} where job_id = job.id order by version desc limit 1) latest
+    """
+}
+
+pub fn find_latest(edit tx: Tx, reach: Reach, id: Int) -> Version? {
+  tx.one<Version>("""
+    select job_id as id, * from {reach.versions()} where job_id = {id} order by version desc limit 1
+    """)
+}
+
+pub fn find_version(edit tx: Tx, reach: Reach, id: Int, number: Int) -> Version? {
+  tx.one<Version>(
+    "select job_id as id, * from {reach.versions()} where job_id = {id} and version = {number}"
+  )
 }
 
 data Filter is http.Query { estimate_id: Int? = none }
 
-fn list_jobs(user: MaybeStaff<Login>, filter: Filter, paging: owned.Wanted<100>) -> Page<Job> {
-  var rows = access.reach(user).jobs()
-  if filter.estimate_id is some(id) { rows = rows.where("estimate_id = {id}") }
-  db.page<Job>(rows, "id", paging.page())
+fn list_jobs(user: MaybeStaff<Login>, filter: Filter, paging: owned.Wanted<100>) -> Page<Version> {
+  reach = access.reach(user)
+  var jobs = reach.jobs()
+  if filter.estimate_id is some(id) { jobs = jobs.where("estimate_id = {id}") }
+  db.page<Version>(latest_versions(reach, jobs), "id", paging.page())
 }
 
 data LineView { number: Int, line: format.Flat<Line> }
-data JobView is Json { job: format.Flat<Job>, lines: List<LineView> }
+data VersionView is Json { version: format.Flat<Version>, lines: List<LineView> }
 
-fn show_job(user: MaybeStaff<Login>, edit tx: Tx, id: Int) -> JobView {
-  reach = access.reach(user)
-  job = error.found(tx.find<Job>(reach.jobs(), id))
-  rows = tx.all<LineRow>("select * from {reach.lines()} where job_id = {id} order by number")
+fn with_lines(edit tx: Tx, reach: Reach, take version: Version) -> VersionView {
+  rows = tx.all<LineRow>("""
+    select * from {reach.lines()} where job_id = {version.id} and version = {version.version}
+    order by number
+    """)
   lines = rows.map(each => LineView { number: each.number, line: format.Flat(each.line) })
-  JobView { job: format.Flat(job), lines }
+  VersionView { version: format.Flat(version), lines }
+}
+
+fn show_job(user: MaybeStaff<Login>, edit tx: Tx, id: Int) -> VersionView {
+  reach = access.reach(user)
+  latest = error.found(find_latest(edit tx, reach, id))
+  with_lines(edit tx, reach, latest)
+}
+
+fn show_version(user: MaybeStaff<Login>, edit tx: Tx, id: Int, number: Int) -> VersionView {
+  reach = access.reach(user)
+  version = error.found(find_version(edit tx, reach, id, number))
+  with_lines(edit tx, reach, version)
 }

@@ -12,8 +12,9 @@ import ./drawn
 import ./model
 import ./offer_check { check }
 import ./planning
-import ./samples { folders_json }
+import ./samples { foil_kit, folders_json }
 import ./scene { add_estimate, admin, join, order_of, revise }
+import ./billing
 
 with scenarios
 with Keys, KeyChecks = scene.fake_keys()
@@ -347,24 +348,23 @@ test "the database refuses any change to a job, or to the revision that it came 
     expect revise(1, 1, dearer_die).status() == 200
 
     with db.Pool = db.new_pool(), db.Db = test_db.of_scene() {
-      expect refusal("update job set title = 'Other'") == "job_is_final"
+      expect refusal("update job set id = id") == "job_is_final"
+      expect refusal("update job_version set title = 'Other'") == "version_is_final"
       expect refusal("update job_line set name = 'Other'") == "job_line_is_final"
       expect refusal("delete from job_line where cents = 0") == "job_line_is_kept"
       expect refusal("""
-        with lines as (delete from job_line), decisions as (delete from decision) delete from job
+        with lines as (delete from job_line), decisions as (delete from decision),
+          versions as (delete from job_version)
+        delete from job
         """)
         == "job_is_kept"
       expect refusal("""
         insert into job_line
-        select job_id, 99, piece, kind, 'extra', name, quantity, 0, requires, needed_by
+        select job_id, 99, piece, kind, 'extra', name, quantity, 0, requires, needed_by, version
         from job_line where number = 1
         """)
-        == "job_adds_up"
-      expect refusal("""
-        insert into job (estimate_id, revision, title, total_cents, line_count)
-        values (1, 1, 'Again', 0, 0)
-        """)
-        == "one_job_per_estimate"
+        == "version_adds_up"
+      expect refusal("insert into job (estimate_id) values (1)") == "one_job_per_estimate"
       expect refusal("update revision set title = 'Other'") == "revision_is_final"
       expect refusal("delete from revision where number = 2") == "revision_is_kept"
     }
@@ -383,7 +383,7 @@ test "the database refuses any change to the decisions that the report counts" {
         == "decision_is_final"
       expect refusal("delete from decision where source = 'gloss'") == "decision_is_kept"
       expect refusal("insert into decision values (1, 'silk', 'paper', 'Silk', 'silk', 'rejected')")
-        == "job_has_its_decisions"
+        == "order_has_its_decisions"
       expect refusal("truncate decision") == "it failed"  // This refusal names no rule.
     }
 
@@ -418,12 +418,15 @@ test "the database refuses to give an estimate, and so its job, to another custo
 // Copies job 1 to estimate 2, with some decisions' outcomes changed. A null leaves one out.
 fn copy_of_job(changes: Str) -> sql.Statement {
   """
-    with new_job as (
-        insert into job (id, estimate_id, revision, title, total_cents, line_count)
-        select 2, 2, 1, title, total_cents, line_count from job),
+    with new_job as (insert into job (id, estimate_id) values (2, 2)),
+      versions as (
+        insert into job_version
+        select 2, 1, status, 2, 1, title, total_cents, line_count, unused_setups, owed_cents,
+          difference_cents
+        from job_version),
       lines as (
         insert into job_line
-        select 2, number, piece, kind, source, name, quantity, cents, requires, needed_by
+        select 2, number, piece, kind, source, name, quantity, cents, requires, needed_by, version
         from job_line)
     insert into decision
     select 2, source, kind, name, name_key, coalesce({changes}::text::jsonb ->> source, outcome)
@@ -437,9 +440,9 @@ test "the database refuses a job that its decisions don't describe" {
     expect add_estimate(2).int_at("id") == 2
 
     with db.Pool = db.new_pool(), db.Db = test_db.of_scene() {
-      expect refusal(copy_of_job(`{"gloss": null}`)) == "job_has_its_decisions"
-      expect refusal(copy_of_job(`{"gloss": "chosen"}`)) == "job_has_what_was_chosen"
-      expect refusal(copy_of_job(`{"matte": "rejected"}`)) == "job_has_what_was_chosen"
+      expect refusal(copy_of_job(`{"gloss": null}`)) == "order_has_its_decisions"
+      expect refusal(copy_of_job(`{"gloss": "chosen"}`)) == "order_has_what_was_chosen"
+      expect refusal(copy_of_job(`{"matte": "rejected"}`)) == "order_has_what_was_chosen"
       expect refusal(copy_of_job(`{}`)) == "none"
     }
   })
@@ -553,6 +556,115 @@ test "an option that a choice offers twice counts once, and isn't rejected if it
     expect add_estimate(ann_id, flyer).status() == 201
     expect order(ann, "long bulk").status() == 201
     expect tallies("").join(", ") == "500 1/1 100% 0, 5000 0/1 0% 0, Gloss 0/1 0% 0"
+  })
+}
+
+// ## Versions
+
+// Returns Ann, who has ordered the foil kit from estimate 1, as job 1.
+fn ann_with_job() -> TestClient {
+  ann = ann_with_estimate()
+  expect order(ann, foil_kit).int_at("id") == 1
+  ann
+}
+
+// Returns a preview's or a version's amounts, and its unused setups.
+fn bill_in(reply: Reply) -> Text {
+  unused = json.decode<List<billing.MadeSetup>>(reply.json_at("unused_setups"))
+  amounts = ["total", "owed", "difference"].map(name => "{name} {reply.int_at("{name}_cents")}")
+  (["{reply.int_at("lines.size")} lines"] + amounts + unused.map(it => "{it.key} {it.cents}")).join(
+    ", "
+  )
+}
+
+fn version_in(reply: Reply) -> Text {
+  "{reply.int_at("version")} {reply.text_at("status")}: {bill_in(reply)}"
+}
+
+const as_ordered: Str = "1 open: 15 lines, total 76500, owed 76500, difference 76500"
+
+test "an order is its job's version 1" {
+  with_server(() => {
+    ann = ann_with_job()
+    for path in ["/jobs/1", "/jobs/1/versions/1"] {
+      expect version_in(ann.get(path)) == as_ordered
+      expect lines_in(admin().get(path)) == samples.planned(foil_kit)
+    }
+
+    created_at = ann.get("/jobs/1").json_at("created_at")
+    expect ann.get("/jobs").json_at("items")
+      == `[{"id":1,"version":1,"status":"open","estimate_id":1,"revision":1,"title":"Press kit",`
+        + `"total_cents":76500,"unused_setups":[],"owed_cents":76500,"difference_cents":76500,`
+        + `"created_at":`
+        + created_at
+        + "}]"
+
+    expect admin().get("/jobs/1/lines/15/trace?version=1").text_at("source.setup.key") == "block"
+    for number in [-1, 0, 2] {
+      expect ann.get("/jobs/1/versions/{number}").status() == 404
+      expect admin().get("/jobs/1/lines/1/trace?version={number}").status() == 404
+    }
+
+    expect join("bo", :customer).1.get("/jobs/1/versions/1").status() == 404
+  })
+}
+
+// Ann's order of a card, as the build before versions saved it.
+const old_job: Sql = """
+  insert into account (name, role) values ('ann', 'customer');
+  insert into estimate (customer_id, revision) values (2, 1);
+  insert into revision values (1, 1, 'Card', 1, now(), '
+    \{"pieces": [\{"key": "card", "name": "Card", "choices": [
+      \{"key": "run", "kind": "quantity", "alternatives": [
+        \{"key": "one", "name": "One", "quantity": 1, "price": \{"cents": 100}},
+        \{"key": "two", "name": "Two", "quantity": 2, "price": \{"cents": 150}}]}]}],
+    "setups": [\{"key": "die", "name": "Die", "cents": 900, "needed_by": ["one"]}]}');
+  with new_job as (
+      insert into job (estimate_id, revision, title, total_cents, line_count, created_at)
+      values (1, 1, 'Card', 1000, 3, '2026-12-24T10:00:00Z')),
+    lines as (
+      insert into job_line values
+        (1, 1, 'card', 'piece', 'card', 'Card', 1, 0, '\{}', '\{}'),
+        (1, 2, 'card', 'alternative', 'one', 'One', 1, 100, '\{}', '\{}'),
+        (1, 3, 'card', 'setup', 'die', 'Die', 1, 900, '\{}', '\{one}'))
+  insert into decision values
+    (1, 'one', 'quantity', '1', '1', 'chosen'), (1, 'two', 'quantity', '2', '2', 'rejected')
+  """
+
+const steps_before_versions = 20
+
+test "a job from before versions is its version 1" {
+  test_db.run(main, database.Migrations.steps[..steps_before_versions], inserts: [old_job], () => {
+    ann = scene.with_token("ann", admin().post("/accounts/2/token", "").text_at("token"))
+    job = ann.get("/jobs/1")
+    expect version_in(job) == "1 open: 3 lines, total 1000, owed 1000, difference 1000"
+    expect job.text_at("title") == "Card"
+      and job.text_at("created_at") == "2026-12-24T10:00:00.000Z"
+    expect lines_in(job) == lines_in(ann.post("/estimates/1/preview", order_of("one")))
+    expect tallies("").join(", ") == "2 1/1 100% 0, 1 0/1 0% 0"
+  })
+}
+
+// Adds a canceled version to job 1.
+fn cancellation(version: Int, owed: Int, difference: Int, unused: Str = "[]") -> sql.Statement {
+  """
+    insert into job_version
+    values (1, {version}, 'canceled', 1, 1, 'Kit', 0, 0, {unused}::text::jsonb, {owed}, {difference})
+    """
+}
+
+test "the database refuses a version that doesn't follow from the last" {
+  with_server(() => {
+    _ = ann_with_job()
+    with db.Pool = db.new_pool(), db.Db = test_db.of_scene() {
+      expect refusal(cancellation(1, 0, 0)) == "job_version_pkey"
+      expect refusal(cancellation(3, 0, -76_500)) == "version_follows_the_last"
+      expect refusal(cancellation(2, 0, 0)) == "version_follows_the_last"
+      expect refusal(cancellation(2, 1, -76_499)) == "version_adds_up"
+      expect refusal(cancellation(2, 0, -76_500)) == "none"
+      expect refusal(cancellation(3, 0, 0)) == "version_follows_the_last"
+      expect refusal("delete from job_version where version = 2") == "version_is_kept"
+    }
   })
 }
 

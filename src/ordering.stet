@@ -65,9 +65,10 @@ fn place_order(customer: Customer, edit tx: Tx, id: Int, order: Order) -> Create
   }
 
   revision = revision_seen(edit tx, reach, estimate, order)
-  job = jobs.add(edit tx, buyer, estimate, revision.title, plan(revision, order))
-  rejections.record(edit tx, buyer, job.id, revision.offer.value, Set.of(order.picks))
-  Created(Placed { id: job.id, total_cents: job.total_cents })
+  lines = plan(revision, order)
+  job_id = jobs.add(edit tx, buyer, estimate, revision.title, lines)
+  rejections.record(edit tx, buyer, job_id, revision.offer.value, Set.of(order.picks))
+  Created(Placed { id: job_id, total_cents: planning.total_cents(lines) })
 }
 
 fn revision_seen(edit tx: Tx, reach: Reach, estimate: Estimate, order: Order) -> Revision {

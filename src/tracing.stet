@@ -1,4 +1,4 @@
-// Managers trace a job's line to the record that it was copied from, as that was at the order.
+// Managers trace a job's line to the record that it was copied from, in its version's revision.
 import error
 import json { Json }
 import server/db { Tx }
@@ -7,7 +7,7 @@ import server/row
 import server/verbs { Verbs }
 import ./access { Login, Manager }
 import ./estimates { Estimate }
-import ./jobs { Job }
+import ./jobs
 import ./offer { Alternative, Offer, Operation, Piece, Setup }
 import ./planning { Line }
 
@@ -26,12 +26,19 @@ data Trace is Json {
   latest_revision: Int,
 }
 
-fn trace_line(manager: Manager, edit tx: Tx, id: Int, number: Int) -> Trace {
+data Which is http.Query { version: Int? = none }
+
+fn trace_line(manager: Manager, edit tx: Tx, id: Int, number: Int, which: Which) -> Trace {
   reach = manager.reach()
-  job = error.found(tx.find<Job>(reach.jobs(), id))
-  line = error.found(
-    tx.one<Line>("select * from {reach.lines()} where job_id = {id} and number = {number}")
-  )
+  job = error.found(match which.version {
+    some(version) => jobs.find_version(edit tx, reach, id, version)
+    none => jobs.find_latest(edit tx, reach, id)
+  })
+
+  line = error.found(tx.one<Line>("""
+    select * from {reach.lines()}
+    where job_id = {id} and version = {job.version} and number = {number}
+    """))
   estimate = row.required(tx.find<Estimate>(reach.estimates(), job.estimate_id))
   revision = row.required(estimates.find_revision(edit tx, reach, estimate.id, job.revision))
   source = find_source(revision.offer.value, line) else panic("a job's revision never changes")
