@@ -105,7 +105,7 @@ pub fn Author.new(edit tx: Tx, staff: Staff<Login>) -> Author {
 
 pub fn Author.account_id(self) -> Int { @token.account_id }
 
-// A customer who is ordering.
+// A customer who is ordering, or changing their job.
 pub check Buyer { token: HeldToken, customer: read Customer }
 
 pub fn Buyer.new(edit tx: Tx, customer: Customer) -> Buyer {

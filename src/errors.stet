@@ -31,6 +31,14 @@ pub fn already_ordered(job_id: Int) -> Error {
   error.conflict("The estimate has become job {job_id}.", code: "already_ordered")
 }
 
+pub fn stale_version(latest: Int) -> Error {
+  error.conflict("The job is at version {latest}.", code: "stale_version")
+}
+
+pub fn amount_differs(owed_cents: Int) -> Error {
+  error.conflict("The amount owed would be {owed_cents} cents.", code: "amount_differs")
+}
+
 pub fn admin_token() -> Error {
   error.conflict("To replace the admin's token, change ADMIN_TOKEN.", code: "admin_token")
 }

@@ -11,6 +11,7 @@ import server/row
 import server/verbs { Verbs }
 import ./access { Buyer, Login, Reach }
 import ./billing { Bill, MadeSetup }
+import ./errors
 import ./estimates { Estimate }
 import ./planning { Line }
 
@@ -52,6 +53,29 @@ pub data Heading {
   estimate_id: Int,
   revision: Int,
   title: Text,
+}
+
+pub fn Version.next_heading(self) -> Heading {
+  Heading {
+    id: @id,
+    version: @version + 1,
+    status: @status,
+    estimate_id: @estimate_id,
+    revision: @revision,
+    title: @title,
+  }
+}
+
+// Locks a job's estimate, as an edit and an order do. Its revision and the job's versions then stay
+// as they are until the commit.
+pub fn lock<W: sql.Ownership>(
+  edit tx: Tx,
+  reach: Reach,
+  estimates: sql.Writable<access.Estimates, W>,
+  id: Int,
+) -> Estimate {
+  estimate_id = error.found(tx.one<Int>("select estimate_id from {reach.jobs()} where id = {id}"))
+  row.required(tx.find_for_update<Estimate>(estimates, estimate_id))
 }
 
 data LineRow is Row { version: Int, number: Int, line: Line }
@@ -116,6 +140,13 @@ pub fn find_version(edit tx: Tx, reach: Reach, id: Int, number: Int) -> Version?
   )
 }
 
+// Returns a job's latest version, which has to be the one that the caller saw.
+pub fn version_seen(edit tx: Tx, reach: Reach, id: Int, number: Int) -> Version {
+  latest = error.found(find_latest(edit tx, reach, id))
+  if number != latest.version { fail errors.stale_version(latest.version) }
+  latest
+}
+
 data Filter is http.Query { estimate_id: Int? = none }
 
 fn list_jobs(user: MaybeStaff<Login>, filter: Filter, paging: owned.Wanted<100>) -> Page<Version> {
@@ -125,10 +156,11 @@ fn list_jobs(user: MaybeStaff<Login>, filter: Filter, paging: owned.Wanted<100>)
   db.page<Version>(latest_versions(reach, jobs), "id", paging.page())
 }
 
-data LineView { number: Int, line: format.Flat<Line> }
-data VersionView is Json { version: format.Flat<Version>, lines: List<LineView> }
+pub data LineView { number: Int, line: format.Flat<Line> }
+pub data VersionView { version: format.Flat<Version>, lines: List<LineView> }
+pub VersionView is Json
 
-fn with_lines(edit tx: Tx, reach: Reach, take version: Version) -> VersionView {
+pub fn with_lines(edit tx: Tx, reach: Reach, take version: Version) -> VersionView {
   rows = tx.all<LineRow>("""
     select * from {reach.lines()} where job_id = {version.id} and version = {version.version}
     order by number

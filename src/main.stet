@@ -10,6 +10,7 @@ import server/db { Db, Tx }
 import server/http
 import ./access { Login, Role }
 import ./accounts
+import ./changing
 import ./database
 import ./errors
 import ./estimates
@@ -33,6 +34,7 @@ fn add_routes(edit router: http.Router<Login>) {
   estimates.add_routes(edit router)
   ordering.add_routes(edit router)
   jobs.add_routes(edit router)
+  changing.add_routes(edit router)
   tracing.add_routes(edit router)
   rejections.add_routes(edit router)
   router.health("/healthz", () => true)
@@ -53,7 +55,7 @@ fn main() {
   // Check the settings first, since a migration can't be undone.
   http_config.validate(host)
 
-  // Each write to an existing estimate has to lock its row first, as an edit and an order do.
+  // Each write to an existing estimate or its job has to lock the estimate's row first.
   // Serializable transactions would have unrelated customers' orders conflict.
   var opened = db.open_from_settings(db.all_read_committed())
   opened.migrate<database.Migrations>()

@@ -12,8 +12,8 @@ import ./drawn
 import ./model
 import ./offer_check { check }
 import ./planning
-import ./samples { foil_kit, folders_json }
-import ./scene { add_estimate, admin, join, order_of, revise }
+import ./samples { foil_kit, folders_json, plain_kit }
+import ./scene { add_estimate, admin, change, code_of, join, order_of, preview, revise }
 import ./billing
 
 with scenarios
@@ -668,6 +668,132 @@ test "the database refuses a version that doesn't follow from the last" {
   })
 }
 
+// ## Changes
+
+const bigger_kit: Str = "folder-1000 gloss foil insert-2000 round tag-250 kraft"
+
+fn portions_in(reply: Reply, setup: Str) -> List<Int> {
+  lines_in(reply).filter(line => line.source == setup).map(line => line.cents)
+}
+
+test "a change adds a version, and leaves the first and the report as they were" {
+  with_server(() => {
+    ann = ann_with_job()
+    (first, report) = (ann.get("/jobs/1/versions/1").body, tallies(""))
+    wait(1h)
+
+    changed = change(ann, bigger_kit, 98_500)
+    expect changed.status() == 201 and changed.int_at("id") == 1
+    expect version_in(changed) == "2 open: 19 lines, total 98500, owed 98500, difference 22000"
+    expect portions_in(changed, "die") == [3334, 3333, 3333]
+    expect portions_in(changed, "ink") == [1667, 3333]
+    expect changed.text_at("created_at") > ann.get("/jobs/1/versions/1").text_at("created_at")
+
+    expect ann.get("/jobs/1/versions/2").body == changed.body
+    expect version_in(ann.get("/jobs/1")) == version_in(changed)
+    listed = ann.get("/jobs")
+    expect listed.int_at("items.size") == 1 and listed.int_at("items.0.version") == 2
+    expect ann.get("/jobs/1/versions/1").body == first and tallies("") == report
+    expect ann.get("/jobs/1/versions/3").status() == 404
+    expect admin().get("/jobs/1/lines/15/trace").text_at("line.source") == "die"
+    expect admin().get("/jobs/1/lines/15/trace?version=1").text_at("line.source") == "block"
+  })
+}
+
+test "a change that's sent again is stale, unless it's a retry" {
+  with_server(() => {
+    ann = ann_with_job()
+    retrying = ann.with_header("idempotency-key", "change-1")
+    first = change(retrying, bigger_kit, 98_500)
+    expect code_of(change(ann, bigger_kit, 98_500)) == "409 stale_version"
+
+    expect change(ann, plain_kit, 62_000, version: 2).status() == 201
+    retried = change(retrying, bigger_kit, 98_500)
+    expect retried.status() == 201 and retried.body == first.body
+    expect ann.get("/jobs/1").int_at("version") == 3
+  })
+}
+
+test "a job's preview saves nothing, and a change has to agree to its amount" {
+  with_server(() => {
+    ann = ann_with_job()
+    for client in [ann, join("eve", :estimator).1] {
+      shown = preview(client, plain_kit)
+      expect bill_in(shown) == "12 lines, total 62000, owed 62000, difference -14500"
+      expect lines_in(shown) == samples.planned(plain_kit)
+    }
+
+    for owed in [-14_500, 61_999, 62_001] {
+      refused = change(ann, plain_kit, owed)
+      expect code_of(refused) == "409 amount_differs" and refused.text_at("error").contains("62000")
+    }
+
+    expect version_in(ann.get("/jobs/1")) == as_ordered
+  })
+}
+
+test "a change keeps its revision's title and prices, or takes the latest's" {
+  with_server(() => {
+    ann = ann_with_job()
+    for number in 1..=2 {
+      expect revise(1, number, dearer_die, "Dearer kit").status() == 200
+    }
+
+    for revision in [0, 2, 4] {
+      expect code_of(change(ann, plain_kit, 72_000, revision: revision)) == "409 stale_revision"
+    }
+
+    expect change(ann, plain_kit, 62_000).text_at("title") == "Press kit"
+    moved = change(ann, plain_kit, 72_000, version: 2, revision: 3)
+    expect moved.text_at("title") == "Dearer kit" and moved.int_at("revision") == 3
+    expect code_of(change(ann, plain_kit, 62_000, version: 3)) == "409 stale_revision"
+  })
+}
+
+test "only its customer changes a job, and only to valid picks" {
+  with_server(() => {
+    ann = ann_with_job()
+    (_, bo) = join("bo", :customer)
+    expect preview(bo, plain_kit).status() == 404 and change(bo, plain_kit, 62_000).status() == 404
+    expect change(ann, plain_kit, 62_000, id: 2).status() == 404
+    for staff in [admin(), join("eve", :estimator).1] {
+      expect change(staff, plain_kit, 62_000).status() == 403
+    }
+
+    expect ann.post("/jobs/1/changes", `{"version":1,"revision":1,"picks":[]}`).status() == 400
+    for keys in [foil_kit.replace("gloss", "matte"), ""] {
+      refused = change(ann, keys, 0)
+      expect code_of(refused) == "422 invalid_picks" and refused.int_at("problems.size") > 0
+    }
+
+    expect version_in(ann.get("/jobs/1")) == as_ordered
+  })
+}
+
+test "of ten changes at once, exactly one is saved" {
+  with_server(() => {
+    ann = ann_with_job()
+    wanted = [(plain_kit, 62_000), (bigger_kit, 98_500)]
+    replies = tasks.map_index(10, i => change(ann, wanted[i % 2].0, wanted[i % 2].1))
+    refused = replies.filter(reply => reply.status() != 201)
+    expect refused.size == 9 and refused.all(reply => code_of(reply) == "409 stale_version")
+    expect replies.any(reply => reply.body == ann.get("/jobs/1/versions/2").body)
+    expect ann.get("/jobs/1").int_at("version") == 2
+  })
+}
+
+test "whatever fails during a change, a retry leaves one whole version" {
+  set_time_limit(5m)
+  with_server(() => {
+    ann = ann_with_job()
+    retrying = ann.with_header("idempotency-key", "change-1")
+    _ = simulate(() => change(retrying, plain_kit, 62_000))
+    expect change(retrying, plain_kit, 62_000).int_at("version") == 2
+    job = ann.get("/jobs/1")
+    expect job.int_at("version") == 2 and lines_in(job) == samples.planned(plain_kit)
+  })
+}
+
 // ## Drawn offers
 
 test "drawn offers are ordered, traced and counted as they are by the model" (seed: Int) {
@@ -730,7 +856,9 @@ fn set_up_customer(name: Str) -> access_test.Customer {
   ids = List.filled_by(3, _ => add_estimate(customer_id, offered, "{name}'s kit").int_at("id"))
   _ = customer.post("/estimates/{ids[2]}/preview", order_of(plain))
   _ = customer.get("/estimates/{ids[2]}/revisions/1")
-  for id in ids[..2] { _ = order(customer, plain, id: id) }
+  job_ids = ids[..2].map(id => order(customer, plain, id: id).int_at("id"))
+  _ = change(customer, plain, 50_500, id: job_ids[0])
+  _ = preview(customer, plain, id: job_ids[1])
   for path in ["/estimates", "/jobs"] {
     _ = customer.get("{path}?after={customer.get("{path}?limit=1").text_at("next")}")
   }
@@ -741,6 +869,7 @@ fn set_up_customer(name: Str) -> access_test.Customer {
     refused: [
       (estimator, "POST /accounts/*"),
       (estimator, "POST /estimates/:id/job"),
+      (estimator, "POST /jobs/:id/changes"),
       (estimator, "/jobs/:id/lines/*"),
       (estimator, "/reports/*"),
     ],

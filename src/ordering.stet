@@ -29,7 +29,7 @@ data Preview is Json { total_cents: Int, lines: List<Line> }
 fn preview(user: MaybeStaff<Login>, edit tx: Tx, id: Int, order: Order) -> Preview {
   reach = access.reach(user)
   estimate = error.found(tx.find<Estimate>(reach.estimates(), id))
-  lines = plan(revision_seen(edit tx, reach, estimate, order), order)
+  lines = plan(revision_seen(edit tx, reach, estimate, order), order.picks)
   Preview { total_cents: planning.total_cents(lines), lines }
 }
 
@@ -65,7 +65,7 @@ fn place_order(customer: Customer, edit tx: Tx, id: Int, order: Order) -> Create
   }
 
   revision = revision_seen(edit tx, reach, estimate, order)
-  lines = plan(revision, order)
+  lines = plan(revision, order.picks)
   job_id = jobs.add(edit tx, buyer, estimate, revision.title, lines)
   rejections.record(edit tx, buyer, job_id, revision.offer.value, Set.of(order.picks))
   Created(Placed { id: job_id, total_cents: planning.total_cents(lines) })
@@ -76,9 +76,9 @@ fn revision_seen(edit tx: Tx, reach: Reach, estimate: Estimate, order: Order) ->
   row.required(estimates.find_revision(edit tx, reach, estimate.id, order.revision))
 }
 
-fn plan(revision: Revision, order: Order) -> List<Line> {
+pub fn plan(revision: Revision, picks: [RecordKey]) -> List<Line> {
   checked = offer_check.recheck(revision.offer.value) else panic("a saved offer has been checked")
-  planning.plan(checked, Set.of(order.picks)) catch invalid {
+  planning.plan(checked, Set.of(picks)) catch invalid {
     fail errors.invalid_picks(invalid.problems)
   }
 }

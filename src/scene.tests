@@ -60,3 +60,34 @@ pub fn revise(
 pub fn order_of(keys: Str, revision: Int = 1) -> Text {
   json.object().put("revision", revision).put("picks", samples.picks(keys).keys()).finish()
 }
+
+fn proposal(keys: Str, version: Int, revision: Int) -> json.Writer {
+  json.object()
+    .put("version", version)
+    .put("revision", revision)
+    .put("picks", samples.picks(keys).keys())
+}
+
+pub fn preview(
+  by: TestClient,
+  keys: Str,
+  version: Int = 1,
+  revision: Int = 1,
+  id: Int = 1,
+) -> Reply {
+  by.post("/jobs/{id}/preview", proposal(keys, version, revision).finish())
+}
+
+pub fn change(
+  by: TestClient,
+  keys: Str,
+  owed: Int,
+  version: Int = 1,
+  revision: Int = 1,
+  id: Int = 1,
+) -> Reply {
+  by.post("/jobs/{id}/changes", proposal(keys, version, revision).put("owed_cents", owed).finish())
+}
+
+// Returns a refusal's status and code.
+pub fn code_of(reply: Reply) -> Text { "{reply.status()} {reply.text_at("code")}" }
