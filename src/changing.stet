@@ -1,5 +1,5 @@
-// A customer tries out a change to their job, and then agrees to what it owes, which adds a
-// version.
+// A customer previews a change to their job, makes it, or cancels the job. Each of the last two
+// adds a version, once they've agreed to what it owes.
 import json { Json }
 import server/db { Tx }
 import server/http { Created, MaybeStaff }
@@ -17,6 +17,7 @@ pub fn add_routes(edit router: http.Router<Login>) {
   router.with(http.Options { max_body: 256 << 10, cpu: 2s }, group => {
     group.query("POST /jobs/:id/preview", preview)
     group.change_then("POST /jobs/:id/changes", change_job, show_added)
+    group.change_then("POST /jobs/:id/cancel", cancel_job, show_added)
   })
 }
 
@@ -43,6 +44,18 @@ fn change_job(customer: Customer, edit tx: Tx, id: Int, change: Change) -> Kept 
   heading = Heading { ..latest.next_heading(), revision: change.revision, title: revision.title }
 
   add_if_agreed(edit tx, buyer, heading, bill, change.owed_cents)
+}
+
+data Cancellation is Json { version: Int, owed_cents: Int }
+
+fn cancel_job(customer: Customer, edit tx: Tx, id: Int, cancellation: Cancellation) -> Kept {
+  buyer = Buyer(edit tx, customer)
+  reach = customer.reach()
+  _ = jobs.lock(edit tx, reach, buyer.estimates_to_lock(), id)
+  latest = jobs.version_seen(edit tx, reach, id, cancellation.version)
+  bill = billing.bill([], [], latest.owed_cents)
+  heading = Heading { ..latest.next_heading(), status: :canceled }
+  add_if_agreed(edit tx, buyer, heading, bill, cancellation.owed_cents)
 }
 
 // A job may keep the prices that it has, or move to the latest.

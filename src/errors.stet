@@ -31,6 +31,10 @@ pub fn already_ordered(job_id: Int) -> Error {
   error.conflict("The estimate has become job {job_id}.", code: "already_ordered")
 }
 
+pub fn canceled() -> Error {
+  error.conflict("The job has been canceled.", code: "canceled")
+}
+
 pub fn stale_version(latest: Int) -> Error {
   error.conflict("The job is at version {latest}.", code: "stale_version")
 }

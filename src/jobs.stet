@@ -140,9 +140,10 @@ pub fn find_version(edit tx: Tx, reach: Reach, id: Int, number: Int) -> Version?
   )
 }
 
-// Returns a job's latest version, which has to be the one that the caller saw.
+// Returns a job's latest version, which has to be open, and the one that the caller saw.
 pub fn version_seen(edit tx: Tx, reach: Reach, id: Int, number: Int) -> Version {
   latest = error.found(find_latest(edit tx, reach, id))
+  if latest.status == :canceled { fail errors.canceled() }
   if number != latest.version { fail errors.stale_version(latest.version) }
   latest
 }

@@ -13,7 +13,7 @@ import ./model
 import ./offer_check { check }
 import ./planning
 import ./samples { foil_kit, folders_json, plain_kit }
-import ./scene { add_estimate, admin, change, code_of, join, order_of, preview, revise }
+import ./scene { add_estimate, admin, cancel, change, code_of, join, order_of, preview, revise }
 import ./billing
 
 with scenarios
@@ -794,6 +794,37 @@ test "whatever fails during a change, a retry leaves one whole version" {
   })
 }
 
+// ## Canceling
+
+test "canceling adds a last version, with the same revision and title and no lines" {
+  with_server(() => {
+    ann = ann_with_job()
+    report = tallies("")
+    expect revise(1, 1, dearer_die, "Dearer kit").status() == 200
+    expect cancel(join("bo", :customer).1, 0).status() == 404 and cancel(admin(), 0).status() == 403
+    expect code_of(cancel(ann, 1, version: 2)) == "409 stale_version"
+    expect code_of(cancel(ann, 76_500)) == "409 amount_differs"
+
+    retrying = ann.with_header("idempotency-key", "cancel-1")
+    canceled = cancel(retrying, 0)
+    expect canceled.status() == 201 and cancel(retrying, 0).body == canceled.body
+    expect version_in(canceled) == "2 canceled: 0 lines, total 0, owed 0, difference -76500"
+    expect canceled.int_at("revision") == 1 and canceled.text_at("title") == "Press kit"
+    expect ann.get("/jobs").text_at("items.0.status") == "canceled"
+    expect version_in(ann.get("/jobs/1/versions/1")) == as_ordered
+    expect admin().get("/jobs/1/lines/1/trace").status() == 404
+
+    for version in 1..=2 {
+      expect code_of(change(ann, foil_kit, 76_500, version)) == "409 canceled"
+      expect code_of(preview(ann, foil_kit, version)) == "409 canceled"
+      expect code_of(cancel(ann, 0, version)) == "409 canceled"
+    }
+
+    expect code_of(order(ann, foil_kit, revision: 2)) == "409 already_ordered"
+    expect tallies("") == report
+  })
+}
+
 // ## Drawn offers
 
 test "drawn offers are ordered, traced and counted as they are by the model" (seed: Int) {
@@ -858,6 +889,7 @@ fn set_up_customer(name: Str) -> access_test.Customer {
   _ = customer.get("/estimates/{ids[2]}/revisions/1")
   job_ids = ids[..2].map(id => order(customer, plain, id: id).int_at("id"))
   _ = change(customer, plain, 50_500, id: job_ids[0])
+  _ = cancel(customer, 0, version: 2, id: job_ids[0])
   _ = preview(customer, plain, id: job_ids[1])
   for path in ["/estimates", "/jobs"] {
     _ = customer.get("{path}?after={customer.get("{path}?limit=1").text_at("next")}")
@@ -870,6 +902,7 @@ fn set_up_customer(name: Str) -> access_test.Customer {
       (estimator, "POST /accounts/*"),
       (estimator, "POST /estimates/:id/job"),
       (estimator, "POST /jobs/:id/changes"),
+      (estimator, "POST /jobs/:id/cancel"),
       (estimator, "/jobs/:id/lines/*"),
       (estimator, "/reports/*"),
     ],
@@ -915,6 +948,12 @@ test "no reply to another customer depends on Ann's estimate or job" {
         _ = bo.post("/estimates/2/preview", order_of(keys, revision))
         _ = order(bo, keys, revision, id: 2)
       }
+    }
+
+    for version in 1..=2 {
+      _ = preview(bo, "one", version, revision: 2, id: 2)
+      _ = change(bo, "one", 0, version, revision: 2, id: 2)
+      _ = cancel(bo, 0, version, id: 2)
     }
 
     worlds.also_get(["/estimates?limit=1", "/jobs?limit=1", "/jobs?estimate_id=2"])

@@ -89,5 +89,12 @@ pub fn change(
   by.post("/jobs/{id}/changes", proposal(keys, version, revision).put("owed_cents", owed).finish())
 }
 
+pub fn cancel(by: TestClient, owed: Int, version: Int = 1, id: Int = 1) -> Reply {
+  by.post(
+    "/jobs/{id}/cancel",
+    json.object().put("version", version).put("owed_cents", owed).finish(),
+  )
+}
+
 // Returns a refusal's status and code.
 pub fn code_of(reply: Reply) -> Text { "{reply.status()} {reply.text_at("code")}" }
