@@ -96,7 +96,7 @@ pub fn AccountEditor.new(edit tx: Tx, manager: Manager) -> AccountEditor {
   AccountEditor { token: hold_token(edit tx, manager.staff.id) }
 }
 
-// One of the staff who is writing an estimate.
+// One of the staff who is writing an estimate, or marking a job's progress.
 pub check Author { token: HeldToken, staff: read Staff<Login> }
 
 pub fn Author.new(edit tx: Tx, staff: Staff<Login>) -> Author {
@@ -156,6 +156,8 @@ pub fn Customer.reach(self) -> Reach { own_reach(@caller) }
 
 pub fn Manager.reach(self) -> Reach { staff_reach(@staff) }
 
+pub fn Author.reach(self) -> Reach { staff_reach(@staff) }
+
 fn staff_reach(staff: Staff<Login>) -> Reach {
   estimates = Estimates.whole().for_staff(staff)
   Reach { rows: estimates.read_only(), parents: estimates.as_parents() }
@@ -205,6 +207,9 @@ Lines is tables.OfParent {
   Parent = Jobs
   name = "job_line"
   parent_column = "job_id"
+
+  // These hold the same keys as marks do, but a line doesn't belong to a mark.
+  outlives = ["piece", "source", "requires", "needed_by"]
 }
 
 fn Reach.job_parents(self) -> sql.Parents<Jobs> { Jobs.under(@parents).as_parents() }
@@ -225,6 +230,40 @@ pub fn Buyer.versions_to_add(self) -> sql.Writable<Versions, sql.Children> {
 
 pub fn Buyer.lines_to_add(self) -> sql.Writable<Lines, sql.Children> {
   Lines.under(@customer.reach().job_parents()).writable()
+}
+
+// ## Marks
+
+pub type StartedPieces {}
+
+StartedPieces is tables.OfParent {
+  Parent = Jobs
+  name = "started_piece"
+  parent_column = "job_id"
+}
+
+pub type MadeSetups {}
+
+MadeSetups is tables.OfParent {
+  Parent = Jobs
+  name = "made_setup"
+  parent_column = "job_id"
+}
+
+pub fn Reach.started_pieces(self) -> sql.Rows<StartedPieces> {
+  StartedPieces.under(@job_parents()).readable()
+}
+
+pub fn Reach.made_setups(self) -> sql.Rows<MadeSetups> {
+  MadeSetups.under(@job_parents()).readable()
+}
+
+pub fn Author.started_pieces_to_add(self) -> sql.Writable<StartedPieces, sql.Children> {
+  StartedPieces.under(@reach().job_parents()).writable()
+}
+
+pub fn Author.made_setups_to_add(self) -> sql.Writable<MadeSetups, sql.Children> {
+  MadeSetups.under(@reach().job_parents()).writable()
 }
 
 // ## Decisions

@@ -22,7 +22,7 @@ pub Bill is Json
 
 pub fn bill(take lines: List<Line>, made: [MadeSetup], owed_before: Int) -> Bill {
   // In another revision, a made setup's key may name an operation, which doesn't pay for it.
-  needed = Set.of(lines.filter(line => line.kind == :setup).map(line => line.source))
+  needed = planning.sources(lines, :setup)
   unused_setups = made.filter(setup => not needed.has(setup.key))
 
   total_cents = planning.total_cents(lines)

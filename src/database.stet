@@ -242,5 +242,24 @@ pub Migrations is db.Schema {
           drop column created_at
         """,
     ),
+    db.step(
+      "create_marks",
+      """
+        create table started_piece (
+          job_id bigint not null references job,
+          key text not null,
+          primary key (job_id, key));
+        create table made_setup (
+          job_id bigint not null references job,
+          key text not null,
+          name text not null,
+          cents bigint not null check (cents >= 0),
+          primary key (job_id, key))
+        """,
+    ),
+    db_rules.on_update("started_piece_is_final", "started_piece", "false"),
+    db_rules.on_delete("started_piece_is_kept", "started_piece", "false"),
+    db_rules.on_update("made_setup_is_final", "made_setup", "false"),
+    db_rules.on_delete("made_setup_is_kept", "made_setup", "false"),
   ]
 }

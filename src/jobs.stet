@@ -13,7 +13,9 @@ import ./access { Buyer, Login, Reach }
 import ./billing { Bill, MadeSetup }
 import ./errors
 import ./estimates { Estimate }
+import ./marks { Marks }
 import ./planning { Line }
+import ./progress
 
 pub fn add_routes(edit router: http.Router<Login>) {
   router.read("GET /jobs", list_jobs)
@@ -66,8 +68,8 @@ pub fn Version.next_heading(self) -> Heading {
   }
 }
 
-// Locks a job's estimate, as an edit and an order do. Its revision and the job's versions then stay
-// as they are until the commit.
+// Locks a job's estimate, as an edit and an order do. Its revision, and the job's versions and
+// marks, then stay as they are until the commit.
 pub fn lock<W: sql.Ownership>(
   edit tx: Tx,
   reach: Reach,
@@ -140,6 +142,17 @@ pub fn find_version(edit tx: Tx, reach: Reach, id: Int, number: Int) -> Version?
   )
 }
 
+fn line_rows(edit tx: Tx, reach: Reach, version: Version) -> List<LineRow> {
+  tx.all<LineRow>("""
+    select * from {reach.lines()} where job_id = {version.id} and version = {version.version}
+    order by number
+    """)
+}
+
+pub fn find_lines(edit tx: Tx, reach: Reach, version: Version) -> List<Line> {
+  line_rows(edit tx, reach, version).map(each => each.line)
+}
+
 // Returns a job's latest version, which has to be open, and the one that the caller saw.
 pub fn version_seen(edit tx: Tx, reach: Reach, id: Int, number: Int) -> Version {
   latest = error.found(find_latest(edit tx, reach, id))
@@ -162,18 +175,20 @@ pub data VersionView { version: format.Flat<Version>, lines: List<LineView> }
 pub VersionView is Json
 
 pub fn with_lines(edit tx: Tx, reach: Reach, take version: Version) -> VersionView {
-  rows = tx.all<LineRow>("""
-    select * from {reach.lines()} where job_id = {version.id} and version = {version.version}
-    order by number
-    """)
+  rows = line_rows(edit tx, reach, version)
   lines = rows.map(each => LineView { number: each.number, line: format.Flat(each.line) })
   VersionView { version: format.Flat(version), lines }
 }
 
-fn show_job(user: MaybeStaff<Login>, edit tx: Tx, id: Int) -> VersionView {
+data JobView is Json { latest: format.Flat<VersionView>, marks: format.Flat<Marks> }
+
+fn show_job(user: MaybeStaff<Login>, edit tx: Tx, id: Int) -> JobView {
   reach = access.reach(user)
   latest = error.found(find_latest(edit tx, reach, id))
-  with_lines(edit tx, reach, latest)
+  JobView {
+    latest: format.Flat(with_lines(edit tx, reach, latest)),
+    marks: format.Flat(progress.find_marks(edit tx, reach, id)),
+  }
 }
 
 fn show_version(user: MaybeStaff<Login>, edit tx: Tx, id: Int, number: Int) -> VersionView {

@@ -16,6 +16,7 @@ import ./errors
 import ./estimates
 import ./jobs
 import ./ordering
+import ./progress
 import ./rejections
 import ./tracing
 import ./offer_check
@@ -35,6 +36,7 @@ fn add_routes(edit router: http.Router<Login>) {
   ordering.add_routes(edit router)
   jobs.add_routes(edit router)
   changing.add_routes(edit router)
+  progress.add_routes(edit router)
   tracing.add_routes(edit router)
   rejections.add_routes(edit router)
   router.health("/healthz", () => true)

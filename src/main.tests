@@ -13,7 +13,9 @@ import ./model
 import ./offer_check { check }
 import ./planning
 import ./samples { foil_kit, folders_json, plain_kit }
-import ./scene { add_estimate, admin, cancel, change, code_of, join, order_of, preview, revise }
+import ./scene {
+  add_estimate, admin, cancel, change, code_of, join, mark, order_of, preview, revise,
+}
 import ./billing
 
 with scenarios
@@ -303,8 +305,9 @@ test "a write that's on its way when its token is replaced is refused" {
   with_server(() => {
     ann = (2, ann_with_estimate())
     (eve, max) = (join("eve", :estimator), join("max", :manager))
-    route = each(0..5)
-    (id, client) = [ann, eve, eve, max, max][route]
+    route = each(0..8)
+    (id, client) = [ann, eve, eve, max, max, ann, ann, eve][route]
+    if route >= 5 { expect order(ann.1, plain).status() == 201 }
     slow = client.with_slow_body(1s)
     statuses = tasks.map_index(2, i => {
       if i == 0 {
@@ -317,7 +320,10 @@ test "a write that's on its way when its token is replaced is refused" {
         1 => add_estimate(2, by: slow)
         2 => revise(1, 1, dearer_die, by: slow)
         3 => slow.post("/accounts", scene.new_account("friend", :manager))
-        else => slow.post("/accounts/2/token", "\{}")
+        4 => slow.post("/accounts/2/token", "\{}")
+        5 => change(slow, plain, 50_500)
+        6 => cancel(slow, 0)
+        else => mark(slow, made: "die")
       }
 
       reply.status()
@@ -825,6 +831,72 @@ test "canceling adds a last version, with the same revision and title and no lin
   })
 }
 
+// ## Progress
+
+// Returns the started pieces, and then the made setups.
+fn marks_in(reply: Reply) -> Text {
+  made = json.decode<List<billing.MadeSetup>>(reply.json_at("made"))
+  (json.decode<List<Text>>(reply.json_at("started")) + made.map(it => "{it.key} {it.cents}")).join(
+    ", "
+  )
+}
+
+test "marks add up, in order of key, and add no version" {
+  with_server(() => {
+    ann = ann_with_job()
+    (_, eve) = join("eve", :estimator)
+    first = ann.get("/jobs/1/versions/1").body
+    expect marks_in(ann.get("/jobs/1")) == ""
+    expect eve.post("/jobs/1/progress", `{"version":1}`).body == `{"started":[],"made":[]}`
+
+    retrying = eve.with_header("idempotency-key", "mark-1")
+    expect marks_in(mark(retrying, started: "insert", made: "ink ink")) == "insert, ink 5000"
+    all = "folder, insert, die 10000, ink 5000"
+    expect marks_in(mark(admin(), started: "insert folder", made: "die")) == all
+    expect marks_in(mark(retrying, started: "insert", made: "ink ink")) == "insert, ink 5000"
+
+    job = ann.get("/jobs/1")
+    expect marks_in(job) == all and version_in(job) == as_ordered
+    expect ann.get("/jobs/1/versions/1").body == first
+  })
+}
+
+test "only staff mark a job, and only with the keys of its latest version" {
+  with_server(() => {
+    ann = ann_with_job()
+    expect mark(ann, made: "die").status() == 403 and mark(admin(), id: 2).status() == 404
+    expect code_of(mark(admin(), made: "cut", version: 2)) == "409 stale_version"
+    for (started, made, wrong) in [
+      ("tag", "die", "tag"),
+      ("", "cut die", "cut"),
+      ("ink", "", "ink"),
+    ] {
+      refused = mark(admin(), started, made)
+      expect code_of(refused) == "422 invalid_progress"
+      expect refused.int_at("problems.size") == 1 and refused.text_at("problems.0.field") == wrong
+    }
+
+    expect change(ann, plain_kit, 62_000).status() == 201
+    expect code_of(mark(admin(), made: "block", version: 2)) == "422 invalid_progress"
+    expect cancel(ann, 0, version: 2).status() == 201
+    expect code_of(mark(admin(), made: "die", version: 2)) == "409 canceled"
+    expect marks_in(ann.get("/jobs/1")) == ""
+  })
+}
+
+test "the database refuses any change to a mark" {
+  with_server(() => {
+    _ = ann_with_job()
+    expect mark(admin(), started: "folder", made: "die").status() == 200
+    with db.Pool = db.new_pool(), db.Db = test_db.of_scene() {
+      expect refusal("update started_piece set key = 'insert'") == "started_piece_is_final"
+      expect refusal("delete from started_piece") == "started_piece_is_kept"
+      expect refusal("update made_setup set cents = 0") == "made_setup_is_final"
+      expect refusal("delete from made_setup") == "made_setup_is_kept"
+    }
+  })
+}
+
 // ## Drawn offers
 
 test "drawn offers are ordered, traced and counted as they are by the model" (seed: Int) {
@@ -891,6 +963,7 @@ fn set_up_customer(name: Str) -> access_test.Customer {
   _ = change(customer, plain, 50_500, id: job_ids[0])
   _ = cancel(customer, 0, version: 2, id: job_ids[0])
   _ = preview(customer, plain, id: job_ids[1])
+  _ = mark(admin(), started: "folder", made: "die", id: job_ids[1])
   for path in ["/estimates", "/jobs"] {
     _ = customer.get("{path}?after={customer.get("{path}?limit=1").text_at("next")}")
   }
@@ -910,6 +983,7 @@ fn set_up_customer(name: Str) -> access_test.Customer {
       "/accounts/*",
       "POST /estimates",
       "PUT /estimates/:id",
+      "POST /jobs/:id/progress",
       "/jobs/:id/lines/*",
       "/reports/*",
     ],
@@ -939,7 +1013,8 @@ test "no reply to another customer depends on Ann's estimate or job" {
     _ = worlds.secretly(owner: ann, outsiders: [bo], () => {
       expect add_estimate(ann_id, card, "card").int_at("id") == 2
       expect revise(2, 1, card, "secret").status() == 200
-      order(ann, "one", revision: 2, id: 2)
+      expect order(ann, "one", revision: 2, id: 2).status() == 201
+      mark(admin(), started: "card", id: 2)
     })
 
     // These inputs have to agree with each other, so the test wouldn't make them up.

@@ -220,6 +220,10 @@ pub fn plan(checked: CheckedOffer, picks: Picks) -> List<Line> {
 
 pub fn total_cents(lines: [Line]) -> Int { lines.sum(line => line.cents) }
 
+pub fn sources(lines: [Line], kind: LineKind) -> Set<RecordKey> {
+  Set.of(lines.filter(line => line.kind == kind).map(line => line.source))
+}
+
 fn prune(offered: Offer, picks: Picks) -> List<Line> {
   proved require offer_check.is_sound(offered) and picking.is_valid(offered, picks)
   claim every kind: LineKind, key: Text {

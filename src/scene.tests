@@ -96,5 +96,19 @@ pub fn cancel(by: TestClient, owed: Int, version: Int = 1, id: Int = 1) -> Reply
   )
 }
 
+pub fn mark(
+  by: TestClient,
+  started: Str = "",
+  made: Str = "",
+  version: Int = 1,
+  id: Int = 1,
+) -> Reply {
+  body = json.object()
+    .put("version", version)
+    .put("started", started.words().list())
+    .put("made", made.words().list())
+  by.post("/jobs/{id}/progress", body.finish())
+}
+
 // Returns a refusal's status and code.
 pub fn code_of(reply: Reply) -> Text { "{reply.status()} {reply.text_at("code")}" }

@@ -1,0 +1,45 @@
+// Staff mark a job's progress. A mark is permanent, and belongs to the job and not to a version.
+import json { Json }
+import sql { Row }
+import server/db { Tx }
+import server/http { Staff }
+import server/verbs { Verbs }
+import ./access { Author, Login, Reach }
+import ./billing { MadeSetup }
+import ./errors
+import ./jobs
+import ./marks { Marks }
+import ./offer { RecordKey }
+
+pub fn add_routes(edit router: http.Router<Login>) {
+  router.with(http.Options { max_body: 256 << 10, cpu: 2s }, group => {
+    group.change("POST /jobs/:id/progress", mark_progress)
+  })
+}
+
+// They're sorted here, since a database's own order may ignore `-` and `_`.
+pub fn find_marks(edit tx: Tx, reach: Reach, id: Int) -> Marks {
+  started = tx.all<RecordKey>("select key from {reach.started_pieces()} where job_id = {id}")
+  made = tx.all<MadeSetup>("select * from {reach.made_setups()} where job_id = {id}")
+  Marks { started: started.sorted(), made: made.sorted_by(setup => setup.key[..]) }
+}
+
+data Progress is Json { version: Int, started: List<RecordKey> = [], made: List<RecordKey> = [] }
+data StartedPiece is Row { key: RecordKey }
+
+fn mark_progress(staff: Staff<Login>, edit tx: Tx, id: Int, progress: Progress) -> Marks {
+  author = Author(edit tx, staff)
+  reach = author.reach()
+  _ = jobs.lock(edit tx, reach, author.estimates_to_edit(), id)
+  latest = jobs.version_seen(edit tx, reach, id, progress.version)
+  lines = jobs.find_lines(edit tx, reach, latest)
+  marked = find_marks(edit tx, reach, id)
+  new = marked.new_among(lines, progress.started, progress.made) catch invalid {
+    fail errors.invalid_progress(invalid.problems)
+  }
+
+  pieces = new.started.map(key => StartedPiece { key })
+  _ = tx.insert_all(author.started_pieces_to_add().under_parent(id), pieces)
+  _ = tx.insert_all(author.made_setups_to_add().under_parent(id), new.made)
+  find_marks(edit tx, reach, id)
+}
