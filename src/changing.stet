@@ -12,6 +12,8 @@ import ./estimates { Estimate, Revision }
 import ./jobs { Heading, Version, VersionView }
 import ./offer { RecordKey }
 import ./ordering
+import ./planning { Line }
+import ./progress
 
 pub fn add_routes(edit router: http.Router<Login>) {
   router.with(http.Options { max_body: 256 << 10, cpu: 2s }, group => {
@@ -29,7 +31,7 @@ fn preview(user: MaybeStaff<Login>, edit tx: Tx, id: Int, proposal: Proposal) ->
   latest = jobs.version_seen(edit tx, reach, id, proposal.version)
   estimate = row.required(tx.find<Estimate>(reach.estimates(), latest.estimate_id))
   revision = usable_revision(edit tx, reach, estimate, latest, proposal.revision)
-  billing.bill(ordering.plan(revision, proposal.picks), [], latest.owed_cents)
+  next_bill(edit tx, reach, latest, ordering.plan(revision, proposal.picks))
 }
 
 data Change is Json { version: Int, revision: Int, picks: List<RecordKey>, owed_cents: Int }
@@ -40,7 +42,7 @@ fn change_job(customer: Customer, edit tx: Tx, id: Int, change: Change) -> Kept 
   estimate = jobs.lock(edit tx, reach, buyer.estimates_to_lock(), id)
   latest = jobs.version_seen(edit tx, reach, id, change.version)
   revision = usable_revision(edit tx, reach, estimate, latest, change.revision)
-  bill = billing.bill(ordering.plan(revision, change.picks), [], latest.owed_cents)
+  bill = next_bill(edit tx, reach, latest, ordering.plan(revision, change.picks))
   heading = Heading { ..latest.next_heading(), revision: change.revision, title: revision.title }
 
   add_if_agreed(edit tx, buyer, heading, bill, change.owed_cents)
@@ -53,7 +55,7 @@ fn cancel_job(customer: Customer, edit tx: Tx, id: Int, cancellation: Cancellati
   reach = customer.reach()
   _ = jobs.lock(edit tx, reach, buyer.estimates_to_lock(), id)
   latest = jobs.version_seen(edit tx, reach, id, cancellation.version)
-  bill = billing.bill([], [], latest.owed_cents)
+  bill = next_bill(edit tx, reach, latest, [])
   heading = Heading { ..latest.next_heading(), status: :canceled }
   add_if_agreed(edit tx, buyer, heading, bill, cancellation.owed_cents)
 }
@@ -71,6 +73,12 @@ fn usable_revision(
   }
 
   row.required(estimates.find_revision(edit tx, reach, estimate.id, number))
+}
+
+// Returns what the job would owe if its next version had these lines.
+fn next_bill(edit tx: Tx, reach: Reach, latest: Version, take lines: List<Line>) -> Bill {
+  marked = progress.find_marks(edit tx, reach, latest.id)
+  billing.bill(lines, marked.made, latest.owed_cents)
 }
 
 // A version can be too large to keep as the reply to a retry. It never changes, so this is kept,

@@ -261,5 +261,17 @@ pub Migrations is db.Schema {
     db_rules.on_delete("started_piece_is_kept", "started_piece", "false"),
     db_rules.on_update("made_setup_is_final", "made_setup", "false"),
     db_rules.on_delete("made_setup_is_kept", "made_setup", "false"),
+    db_rules.on_insert(
+      "version_pays_for_what_was_made",
+      "job_version",
+      """
+        new.unused_setups = (
+          select coalesce(jsonb_agg(
+            jsonb_build_object('key', key, 'name', name, 'cents', cents) order by key collate "C"), '[]')
+          from made_setup where job_id = new.job_id and key not in (
+            select source from job_line
+            where job_id = new.job_id and version = new.version and kind = 'setup'))
+        """,
+    ),
   ]
 }

@@ -647,6 +647,12 @@ test "a job from before versions is its version 1" {
     expect job.text_at("title") == "Card"
       and job.text_at("created_at") == "2026-12-24T10:00:00.000Z"
     expect lines_in(job) == lines_in(ann.post("/estimates/1/preview", order_of("one")))
+
+    expect marks_in(job) == "" and marks_in(mark(admin(), made: "die")) == "die 900"
+    expect version_in(change(ann, "two", 1050))
+      == "2 open: 2 lines, total 150, owed 1050, difference 50, die 900"
+    expect version_in(cancel(ann, 900, version: 2))
+      == "3 canceled: 0 lines, total 0, owed 900, difference -150, die 900"
     expect tallies("").join(", ") == "2 1/1 100% 0, 1 0/1 0% 0"
   })
 }
@@ -893,6 +899,101 @@ test "the database refuses any change to a mark" {
       expect refusal("delete from started_piece") == "started_piece_is_kept"
       expect refusal("update made_setup set cents = 0") == "made_setup_is_final"
       expect refusal("delete from made_setup") == "made_setup_is_kept"
+    }
+  })
+}
+
+// ## Made setups
+
+test "a block that's made while the customer decides is paid for once" {
+  with_server(() => {
+    ann = ann_with_job()
+    (_, eve) = join("eve", :estimator)
+    expect preview(ann, plain_kit).int_at("owed_cents") == 62_000
+    marked = `{"started":[],"made":[{"key":"block","name":"Stamping block","cents":7500}]}`
+    expect mark(eve, made: "block").body == marked
+
+    refused = change(ann, plain_kit, 62_000)
+    expect code_of(refused) == "409 amount_differs" and refused.text_at("error").contains("69500")
+    expect version_in(ann.get("/jobs/1")) == as_ordered
+
+    changed = change(ann, plain_kit, 69_500)
+    expect version_in(changed)
+      == "2 open: 12 lines, total 62000, owed 69500, difference -7000, block 7500"
+    expect not ["foil", "stamp", "block"].any(key => changed.json_at("lines").contains(key))
+    expect ann.get("/jobs").json_at("items.0.unused_setups") == changed.json_at("unused_setups")
+
+    expect mark(eve, made: "block", version: 2).body == marked
+    expect version_in(change(ann, foil_kit, 76_500, version: 2))
+      == "3 open: 15 lines, total 76500, owed 76500, difference 7000"
+  })
+}
+
+test "a canceled job still owes for its made setups" {
+  with_server(() => {
+    ann = ann_with_job()
+    expect mark(admin(), made: "die block").status() == 200
+    expect code_of(cancel(ann, 0)) == "409 amount_differs"
+    expect version_in(cancel(ann, 17_500))
+      == "2 canceled: 0 lines, total 0, owed 17500, difference -59000, block 7500, die 10000"
+  })
+}
+
+test "an unused setup keeps its marked cost, and a needed one has its revision's" {
+  with_server(() => {
+    ann = ann_with_job()
+    expect mark(admin(), made: "block").status() == 200
+    risen = folders_json.replace("21000", "25000").replace("7500", "9000")
+    for number in 1..=2 { expect revise(1, number, risen).status() == 200 }
+    expect preview(ann, plain_kit).int_at("owed_cents") == 69_500
+    expect code_of(preview(ann, plain_kit, revision: 2)) == "409 stale_revision"
+
+    expect version_in(change(ann, plain_kit, 71_500, revision: 3))
+      == "2 open: 12 lines, total 64000, owed 71500, difference -5000, block 7500"
+    for (query, revision, rate) in [("", 3, 25_000), ("?version=1", 1, 21_000)] {
+      traced = admin().get("/jobs/1/lines/3/trace{query}")
+      expect traced.int_at("revision") == revision
+      expect traced.int_at("source.alternative.price.cents_per_thousand") == rate
+    }
+
+    expect code_of(preview(ann, plain_kit, version: 2)) == "409 stale_revision"
+    back = change(ann, foil_kit, 80_000, version: 2, revision: 3)
+    expect version_in(back) == "3 open: 15 lines, total 80000, owed 80000, difference 8500"
+    expect portions_in(back, "block") == [9000]
+    expect marks_in(mark(admin(), made: "block", version: 3)) == "block 7500"
+  })
+}
+
+test "a cancellation that races a mark comes wholly before it or after it" {
+  with_server(() => {
+    ann = ann_with_job()
+    (_, eve) = join("eve", :estimator)
+    delays = [10ms, each(0..21) * 1ms]
+    replies = tasks.map_index(2, i => {
+      wait(delays[i])
+      if i == 0 { cancel(ann, 0) } else { mark(eve, made: "die") }
+    })
+
+    job = ann.get("/jobs/1")
+    if replies[0].status() == 201 {
+      expect code_of(replies[1]) == "409 canceled" and marks_in(job) == ""
+    } else {
+      expect code_of(replies[0]) == "409 amount_differs" and replies[1].status() == 200
+      expect version_in(job) == as_ordered and marks_in(job) == "die 10000"
+    }
+  })
+}
+
+test "the database refuses a version that doesn't pay for just what was made" {
+  with_server(() => {
+    _ = ann_with_job()
+    (rule, die) =
+      ("version_pays_for_what_was_made", `[{"key":"die","name":"Cutting die","cents":10000}]`)
+    with db.Pool = db.new_pool(), db.Db = test_db.of_scene() {
+      expect refusal(cancellation(2, 10_000, -66_500, die)) == rule
+      expect mark(admin(), made: "die").status() == 200
+      expect refusal(cancellation(2, 0, -76_500)) == rule
+      expect refusal(cancellation(2, 10_000, -66_500, die)) == "none"
     }
   })
 }
