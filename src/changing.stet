@@ -78,6 +78,8 @@ fn usable_revision(
 // Returns what the job would owe if its next version had these lines.
 fn next_bill(edit tx: Tx, reach: Reach, latest: Version, take lines: List<Line>) -> Bill {
   marked = progress.find_marks(edit tx, reach, latest.id)
+  before = jobs.find_lines(edit tx, reach, latest)
+  if marked.altered_piece(before, lines) is some(piece) { fail errors.piece_started(piece) }
   billing.bill(lines, marked.made, latest.owed_cents)
 }
 

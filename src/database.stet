@@ -273,5 +273,18 @@ pub Migrations is db.Schema {
             where job_id = new.job_id and version = new.version and kind = 'setup'))
         """,
     ),
+
+    // A version has each line at most once, so one that's in both versions is counted twice.
+    db_rules.on_insert(
+      "version_keeps_what_was_started",
+      "job_version",
+      """
+        not exists (
+          select 1 from job_line
+          where job_id = new.job_id and version in (new.version - 1, new.version) and kind <> 'setup'
+            and piece in (select key from started_piece where job_id = new.job_id)
+          group by piece, source, name, quantity, cents having count(*) <> 2)
+        """,
+    ),
   ]
 }

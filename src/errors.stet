@@ -46,6 +46,15 @@ pub fn stale_version(latest: Int) -> Error {
   error.conflict("The job is at version {latest}.", code: "stale_version")
 }
 
+// A message is logged, so it can't hold a key. `message_for` puts that in.
+pub fn piece_started(key: Str) -> Error {
+  error.with_sentence(
+    error.conflict(code: "piece_started"),
+    `The piece {key} has been started, so it can't be changed or dropped.`,
+    [("key", copy key)],
+  )
+}
+
 pub fn amount_differs(owed_cents: Int) -> Error {
   error.conflict("The amount owed would be {owed_cents} cents.", code: "amount_differs")
 }
@@ -55,18 +64,27 @@ pub fn admin_token() -> Error {
 }
 
 data ProblemView { field: Text, reason: Text }
-data ErrorView is Json { error: Text, code: Text?, problems: List<ProblemView> }
+data ErrorView is Json { error: Text, code: Text?, problems: List<ProblemView>? }
 
-// This is the library's usual reply, with a list of what's wrong with the input.
+fn message_for(failure: Error) -> Text {
+  (sentence, values) = failure.sentence() else return failure.public_message()
+  var message = copy sentence
+  for (name, value) in values { message = message.replace("\{{name}}", value) }
+  message
+}
+
+// This is the library's usual reply, with any sentence, and a list of what's wrong with the input.
 pub fn respond(request: http.Request, failure: Error) -> http.Response {
   problems =
     failure.problems().map(each => ProblemView { field: each.field, reason: "{each.reason}" })
-  if problems.is_empty() { return http.json_errors(request, failure) }
+  if problems.is_empty() and failure.sentence() is none {
+    return http.json_errors(request, failure)
+  }
 
   code: Text? = if failure.code.is_empty() { none } else { failure.code }
   http.json(failure.status, json.encode(ErrorView {
-    error: "{failure.public_message()}",
+    error: message_for(failure),
     code,
-    problems,
+    problems: if problems.is_empty() { none } else { problems },
   }))
 }

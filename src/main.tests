@@ -998,6 +998,84 @@ test "the database refuses a version that doesn't pay for just what was made" {
   })
 }
 
+// ## Started pieces
+
+test "a piece that's on the press can't be changed or canceled, but the others can" {
+  with_server(() => {
+    ann = ann_with_job()
+    expect marks_in(mark(join("eve", :estimator).1, started: "folder")) == "folder"
+    for refused in [preview(ann, plain_kit), change(ann, plain_kit, 62_000), cancel(ann, 0)] {
+      expect refused.status() == 409
+      expect refused.body
+        == `{"error":"The piece folder has been started, so it can't be changed or dropped.",`
+          + `"code":"piece_started"}`
+    }
+
+    changed = change(ann, "folder-500 gloss foil insert-1000 square", 66_500)
+    expect version_in(changed) == "2 open: 14 lines, total 66500, owed 66500, difference -10000"
+    expect portions_in(changed, "die") == [10_000] and portions_in(changed, "ink")[0] == 1667
+  })
+}
+
+test "of several reasons to refuse a change, the first is given" {
+  with_server(() => {
+    ann = ann_with_job()
+    expect mark(admin(), started: "folder").status() == 200
+    expect code_of(change(ann, "matte", 0, version: 2, revision: 2)) == "409 stale_version"
+    expect code_of(change(ann, "matte", 0, revision: 2)) == "409 stale_revision"
+    expect code_of(change(ann, "matte", 0)) == "422 invalid_picks"
+    expect code_of(change(ann, plain_kit, 0)) == "409 piece_started"
+    expect code_of(cancel(ann, 1)) == "409 piece_started"
+    expect code_of(change(ann, foil_kit, 0)) == "409 amount_differs"
+    expect change(ann, foil_kit, 76_500).int_at("difference_cents") == 0
+  })
+}
+
+test "a change that races a start comes wholly before it or after it" {
+  with_server(() => {
+    ann = ann_with_job()
+    delays = [10ms, each(0..21) * 1ms]
+    replies = tasks.map_index(2, i => {
+      wait(delays[i])
+      if i == 0 { change(ann, plain_kit, 62_000) } else { mark(admin(), started: "folder") }
+    })
+
+    job = ann.get("/jobs/1")
+    if replies[0].status() == 201 {
+      expect code_of(replies[1]) == "409 stale_version" and marks_in(job) == ""
+    } else {
+      expect code_of(replies[0]) == "409 piece_started" and replies[1].status() == 200
+      expect version_in(job) == as_ordered and marks_in(job) == "folder"
+    }
+  })
+}
+
+// Copies job 1's version 1 as its version 2, with one of its lines renamed.
+fn renaming(source: Str) -> sql.Statement {
+  """
+    with versions as (
+      insert into job_version
+      select 1, 2, status, 1, 1, title, total_cents, line_count, unused_setups, owed_cents, 0
+      from job_version)
+    insert into job_line
+    select 1, number, piece, kind, source, case when source = {source} then 'Other' else name end,
+      quantity, cents, requires, needed_by, 2
+    from job_line
+    """
+}
+
+test "the database refuses a version that drops or alters a started piece" {
+  with_server(() => {
+    _ = ann_with_job()
+    expect mark(admin(), started: "folder").status() == 200
+    with db.Pool = db.new_pool(), db.Db = test_db.of_scene() {
+      expect refusal(cancellation(2, 0, -76_500)) == "version_keeps_what_was_started"
+      expect refusal(renaming("gloss")) == "version_keeps_what_was_started"
+      expect refusal(renaming(each("round", "die"))) == "none"
+    }
+  })
+}
+
 // ## Drawn offers
 
 test "drawn offers are ordered, traced and counted as they are by the model" (seed: Int) {
@@ -1058,7 +1136,8 @@ fn set_up_customer(name: Str) -> access_test.Customer {
     .replace("Pocket folder", "{name}'s folder")
     .replace(`corners", "kind": "finish"`, `corners", "kind": "other"`)  // so that it has each kind
   ids = List.filled_by(3, _ => add_estimate(customer_id, offered, "{name}'s kit").int_at("id"))
-  _ = customer.post("/estimates/{ids[2]}/preview", order_of(plain))
+  _ = revise(ids[2], 1, offered, "{name}'s kit")
+  _ = customer.post("/estimates/{ids[2]}/preview", order_of(plain, 2))
   _ = customer.get("/estimates/{ids[2]}/revisions/1")
   job_ids = ids[..2].map(id => order(customer, plain, id: id).int_at("id"))
   _ = change(customer, plain, 50_500, id: job_ids[0])

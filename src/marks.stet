@@ -42,3 +42,21 @@ fn made_setup(lines: [Line], key: RecordKey) -> MadeSetup {
   portions = lines.filter(line => line.kind == :setup and line.source == key)
   MadeSetup { key, name: portions[0].name, cents: planning.total_cents(portions) }
 }
+
+// Returns a started piece whose work isn't the same in two versions' lines, if there is one.
+pub fn Marks.altered_piece(self, before: [Line], after: [Line]) -> RecordKey? {
+  @started.first_where(piece => work_on(piece, before) != work_on(piece, after))
+}
+
+type Work { source: RecordKey, name: Text, quantity: Int, cents: Int }
+
+// It's a set, since another revision may list the same work in another order.
+fn work_on(piece: Str, lines: [Line]) -> Set<Work> {
+  own = lines.filter(line => line.piece == piece and line.kind != :setup)
+  Set.of(own.map(line => Work {
+    source: line.source,
+    name: line.name,
+    quantity: line.quantity,
+    cents: line.cents,
+  }))
+}

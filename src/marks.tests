@@ -1,0 +1,38 @@
+import ./offer { Offer }
+import ./samples { foil_kit, folders, folders_with, planned }
+
+// Which piece, if any, ordering the same picks from this revision would alter.
+fn altered_by(revised: Offer) -> Text {
+  marks = Marks { started: ["folder", "insert"], made: [] }
+  marks.altered_piece(planned(foil_kit), planned(foil_kit, revised)) else "none"
+}
+
+test "a started piece keeps each line's key, name, quantity and cents" {
+  expect altered_by(folders_with(`"print"`, `"press"`)) == "folder"
+  expect altered_by(folders_with("Pocket folder", "Folder")) == "folder"
+  expect altered_by(folders_with("Round corners", "Rounded")) == "insert"
+  expect altered_by(folders_with("19000", "19001")) == "insert"
+
+  var more = folders_with(`"cents_per_thousand": 1500`, `"cents": 3000`)
+  expect altered_by(more) == "none"
+  more.pieces[1].choices[0].alternatives[1].quantity = 2001
+  expect altered_by(more) == "insert"
+}
+
+test "no line of a started piece comes or goes, even one that's free" {
+  var revised = folders()
+  revised.pieces[1].operations = [
+    offer.Operation { key: "box", name: "Box", needed_by: ["insert"] },
+  ]
+  expect altered_by(revised) == "insert"
+  expect altered_by(folders_with(`["foil", "emboss"]`, `["emboss"]`)) == "folder"
+}
+
+test "a started piece's portions, links and order may change" {
+  var revised = folders_with(`, "requires": ["gloss"]`, "")
+  revised.setups = []
+  revised.pieces.reverse()
+  revised.pieces[2].choices.reverse()
+  revised.pieces[2].operations.reverse()
+  expect altered_by(revised) == "none"
+}
