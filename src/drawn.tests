@@ -1,6 +1,7 @@
 // Draws small offers and picks at random. Amounts come from a short list, so that ties, odd cents
 // and the limits all turn up.
 import random { Rng }
+import ./model
 import ./offer { Alternative, Cents, Choice, ChoiceKind, Offer, Operation, Piece, Price, Quantity }
 import ./offer { RecordKey, Setup }
 
@@ -96,4 +97,34 @@ pub fn picks(edit rng: Rng, offered: Offer) -> Set<Text> {
   if rng.below(10) == 0 { picked.add(one_of(edit rng, offered.alternatives()).key) }
   if rng.below(40) == 0 { picked.add("p0") }
   picked
+}
+
+// Returns an offer that's accepted, and picks that can be ordered from it.
+pub fn order(edit rng: Rng) -> (Offer, Set<Text>) {
+  loop {
+    offered = offer(edit rng)
+    picked = picks(edit rng, offered)
+    if model.can_pick_each(offered) and model.job(offered, picked) is not none {
+      return (offered, picked)
+    }
+  }
+}
+
+// It's another offer with many of the same keys, or this one with some setups repriced or gone.
+pub fn revision(edit rng: Rng, offered: Offer) -> Offer {
+  if rng.below(3) == 0 { return order(edit rng).0 }
+
+  var setups = List<Setup>()
+  for setup in offered.setups {
+    if rng.below(3) > 0 {
+      setups.push(Setup { ..setup, name: "Revised", cents: cents(edit rng) })
+    }
+  }
+
+  Offer { ..offered, setups }
+}
+
+// Some of the keys that pieces or setups may have, if `letter` is p or s.
+pub fn keys(edit rng: Rng, letter: Str, count: Size) -> List<Text> {
+  List.filled_by(count, _ => "{letter}{rng.below(3)}")
 }

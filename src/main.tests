@@ -10,6 +10,7 @@ import server/test_db
 import server/two_worlds
 import ./drawn
 import ./model
+import ./offer { Offer }
 import ./offer_check { check }
 import ./planning
 import ./samples { foil_kit, folders_json, plain_kit }
@@ -1108,6 +1109,96 @@ test "drawn offers are ordered, traced and counted as they are by the model" (se
     }
 
     expect reported_outcomes() == outcomes
+  })
+}
+
+// Marks some drawn keys of job 1, and expects what the model does.
+fn mark_at_random(edit rng: random.Rng, edit job: model.Job) {
+  started = drawn.keys(edit rng, "p", Size(rng.below(5) / 4))
+  made = drawn.keys(edit rng, "s", 1 + rng.below(2))
+  reply = mark(admin(), started.join(" "), made.join(" "), job.version)
+  job = job.marked(started, made) else {
+    expect code_of(reply) == "422 invalid_progress"
+    return
+  }
+
+  expect reply.json_at("started") == json.encode(job.started)
+  expect reply.json_at("made") == json.encode(job.made)
+}
+
+// Changes job 1 to drawn picks from a drawn revision, and expects what the model does.
+fn change_at_random(edit rng: random.Rng, edit job: model.Job, ann: TestClient, offers: [Offer]) {
+  revision = [job.revision, offers.size, 1 + rng.below(offers.size)][rng.below(3)]
+  picks = drawn.picks(edit rng, offers[revision - 1])
+  planned = model.job(offers[revision - 1], picks)
+  lines = copy planned else []
+  owed_cents = job.owed_with(lines) + Int(rng.below(10) == 0)
+  shown = preview(ann, picks.keys().join(" "), job.version, revision)
+  reply = change(ann, picks.keys().join(" "), owed_cents, job.version, revision)
+
+  if revision != job.revision and revision != offers.size {
+    expect code_of(reply) == "409 stale_revision" and shown.body == reply.body
+  } else if planned is none {
+    expect code_of(reply) == "422 invalid_picks" and shown.body == reply.body
+  } else if job.started_work(lines) != job.started_work(job.lines) {
+    expect code_of(reply) == "409 piece_started" and shown.body == reply.body
+  } else if owed_cents != job.owed_with(lines) {
+    expect code_of(reply) == "409 amount_differs"
+  } else {
+    for each in [shown, reply] { expect_bill(each, job, lines) }
+    job = model.Job { ..job, lines, owed_cents, version: job.version + 1, revision }
+  }
+}
+
+fn expect_bill(reply: Reply, job: model.Job, lines: [planning.Line]) {
+  expect lines_in(reply) == lines
+  expect reply.json_at("unused_setups") == json.encode(job.unused_with(lines))
+  expect reply.int_at("total_cents") == lines.sum(line => line.cents)
+  expect reply.int_at("owed_cents") == job.owed_with(lines)
+  expect reply.int_at("difference_cents") == job.owed_with(lines) - job.owed_cents
+}
+
+test "a drawn job is marked, changed and canceled as it is by the model" (seed: Int) {
+  set_time_limit(2m)
+  with_server(() => {
+    (ann_id, ann) = join("ann", :customer)
+    var rng = random.new(seed)
+    (offered, picks) = drawn.order(edit rng)
+    expect add_estimate(ann_id, json.encode(offered)).status() == 201
+    expect order(ann, picks.keys().join(" ")).status() == 201
+    report = reported_outcomes()
+
+    lines = model.job(offered, picks) else panic("they were drawn to be ordered")
+    var job = model.Job { lines, owed_cents: lines.sum(line => line.cents) }
+    var offers: List<Offer> = [offered], saved = Map<Int, Text>()
+    for _ in 0..30 {
+      if not saved.has(job.version) {
+        saved[job.version] = ann.get("/jobs/1/versions/{job.version}").body
+      }
+
+      match rng.below(8) {
+        0 => {
+          offers.push(drawn.revision(edit rng, offers[offers.size - 1]))
+          expect revise(1, offers.size - 1, json.encode(offers[offers.size - 1])).status() == 200
+        }
+        1..=3 => mark_at_random(edit rng, edit job)
+        else => change_at_random(edit rng, edit job, ann, offers)
+      }
+    }
+
+    canceled = cancel(ann, job.owed_with([]), job.version)
+    if job.started.is_empty() {
+      expect_bill(canceled, job, [])
+    } else {
+      expect code_of(canceled) == "409 piece_started"
+    }
+
+    latest = ann.get("/jobs/1")
+    versions =
+      List.filled_by(Size(latest.int_at("version")), at => ann.get("/jobs/1/versions/{at + 1}"))
+    expect versions.sum(each => each.int_at("difference_cents")) == latest.int_at("owed_cents")
+    for number, body in saved { expect versions[number - 1].body == body }
+    expect latest.json_at("made") == json.encode(job.made) and reported_outcomes() == report
   })
 }
 

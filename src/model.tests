@@ -1,5 +1,6 @@
 // A slow, plain version of the rules, from README.md and NOTES.md. It calls none of the code that
 // it checks.
+import ./billing { MadeSetup }
 import ./offer { Alternative, Choice, Offer, Piece, Price, RecordKey, Setup }
 import ./planning { Line }
 
@@ -138,4 +139,56 @@ pub fn outcomes(offered: Offer, picks: Set<Text>) -> List<Text> {
   }
 
   found
+}
+
+// ## Changes
+
+// A job's latest version, and its marks.
+pub data Job {
+  lines: List<Line>,
+  owed_cents: Int,
+  version: Int = 1,
+  revision: Int = 1,
+  started: List<Text> = [],
+  made: List<MadeSetup> = [],
+}
+
+fn lines_from(lines: [Line], kind: planning.LineKind, key: Str) -> List<Line> {
+  lines.filter(line => line.kind == kind and line.source == key)
+}
+
+// It's none if a key can't be marked.
+pub fn Job.marked(self, started: [Text], made: [Text]) -> Job? {
+  var next = copy self
+  for key in started {
+    if next.started.has(key) { continue }
+    if lines_from(@lines, :piece, key).is_empty() { return none }
+    next.started.push(key)
+  }
+
+  for key in made {
+    if next.made.any(setup => setup.key == key) { continue }
+    shares = lines_from(@lines, :setup, key)
+    if shares.is_empty() { return none }
+    next.made.push(MadeSetup { key, name: shares[0].name, cents: shares.sum(line => line.cents) })
+  }
+
+  next.started.sort()
+  next.made.sort_by(setup => setup.key[..])
+  next
+}
+
+pub fn Job.unused_with(self, lines: [Line]) -> List<MadeSetup> {
+  @made.filter(setup => lines_from(lines, :setup, setup.key).is_empty())
+}
+
+pub fn Job.owed_with(self, lines: [Line]) -> Int {
+  lines.sum(line => line.cents) + @unused_with(lines).sum(setup => setup.cents)
+}
+
+pub fn Job.started_work(self, lines: [Line]) -> List<Text> {
+  lines
+    .filter(line => @started.has(line.piece) and line.kind != :setup)
+    .map(line => "{line.piece}/{line.source}/{line.name}/{line.quantity}/{line.cents}")
+    .sorted()
 }
