@@ -11,15 +11,18 @@ from concurrent.futures import ThreadPoolExecutor
 ADMIN = "the-admin-token-for-this-script"
 MOST_CENTS, MOST_COPIES = 1_000_000_000, 100_000_000
 PRICE = {"cents": MOST_CENTS, "cents_per_thousand": MOST_CENTS}
+UNKNOWN_KEYS = [f"{at:04x}" for at in range(37_000)]  # These fill a request of 256 KiB.
 
 
-def send(token, method, path, body=None):
+def send(token, method, path, body=None, key=None):
     request = urllib.request.Request(
         os.environ["URL"] + path,
         method=method,
         data=None if body is None else json.dumps(body, separators=(",", ":")).encode(),
         headers={"authorization": f"Bearer {token}", "content-type": "application/json"},
     )
+    if key:
+        request.add_header("idempotency-key", key)
     started = time.monotonic()
     try:
         reply = urllib.request.urlopen(request, timeout=60)
@@ -93,6 +96,38 @@ def check_most_records():
     assert traced["source"] == {"setup": setup(99)}
     page = call(ADMIN, "GET", "/reports/rejections")
     assert len(call(ADMIN, "GET", f"/reports/rejections?after={page['next']}")["items"]) == 100
+    check_changes(ann, f"/jobs/{job_id}", order, total, offer)
+
+
+def check_changes(ann, job, order, total, offer):
+    """Changes the largest job with everything marked, and then to a revision with other setups."""
+    started, made = ([record["key"] for record in offer[kind]] for kind in ("pieces", "setups"))
+    marks = call(ADMIN, "POST", f"{job}/progress", {"version": 1, "started": started, "made": made})
+    assert marks["started"] == started and len(marks["made"]) == 100
+    status, body = send(ADMIN, "POST", f"{job}/progress", {"version": 1, "made": UNKNOWN_KEYS})
+    assert status == 422 and len(body["problems"]) == 100
+
+    change = {**order, "version": 1, "owed_cents": total}
+    with ThreadPoolExecutor() as pool:
+        replies = pool.map(lambda _: send(ann, "POST", f"{job}/changes", change), range(3))
+        assert sorted(status for status, _ in replies) == [201, 409, 409]
+
+    others = {**offer, "setups": [setup(100 + at) for at in range(100)]}
+    call(ADMIN, "PUT", "/estimates/1", {"revision": 2, "title": "Others", "offer": others})
+    proposal = {**order, "version": 2, "revision": 3}
+    owed = total + 100 * (MOST_CENTS - 1)
+    assert call(ann, "POST", f"{job}/preview", proposal)["owed_cents"] == owed
+
+    # The reply is too large for the library to keep, and a retry still has to get it.
+    change = {**proposal, "owed_cents": owed}
+    first, retried = (call(ann, "POST", f"{job}/changes", change, "change-3") for _ in range(2))
+    assert first == retried == call(ann, "GET", f"{job}/versions/3")
+    assert len(first["lines"]) == 17_100 and first["unused_setups"] == marks["made"]
+    assert call(ann, "GET", job) == {**first, **marks}
+    assert call(ann, "GET", "/jobs")["items"][0]["unused_setups"] == marks["made"]
+    assert call(ADMIN, "GET", f"{job}/lines/17100/trace")["source"] == {"setup": setup(199)}
+    status, body = send(ann, "POST", f"{job}/cancel", {"version": 3, "owed_cents": 0})
+    assert (status, body["code"]) == (409, "piece_started")
 
 
 def check_most_broken_links():
