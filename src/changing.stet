@@ -10,6 +10,7 @@ import ./billing { Bill }
 import ./errors
 import ./estimates { Estimate, Revision }
 import ./jobs { Heading, Version, VersionView }
+import ./marks
 import ./offer { RecordKey }
 import ./ordering
 import ./planning { Line }
@@ -34,9 +35,52 @@ fn preview(user: MaybeStaff<Login>, edit tx: Tx, id: Int, proposal: Proposal) ->
   next_bill(edit tx, reach, latest, ordering.plan(revision, proposal.picks))
 }
 
+spec fn follows(heading: Heading, latest: Version, seen: Int) -> Bool {
+  latest.status == :open
+    and latest.version == seen
+    and heading.id == latest.id
+    and heading.version == seen + 1
+}
+
 data Change is Json { version: Int, revision: Int, picks: List<RecordKey>, owed_cents: Int }
 
 fn change_job(customer: Customer, edit tx: Tx, id: Int, change: Change) -> Kept {
+  // The job is read once it's locked, so no mark, change or edit comes in between.
+  claim before jobs.find_latest(_, _, job_id) { job_id == id and jobs.lock(id: id) returned _ }
+
+  // The customer agreed to what's owed, for the version that they saw.
+  claim before jobs.add_version(_, _, heading, bill) {
+    bill.owed_cents == change.owed_cents
+      and heading.status == :open
+      and any next_bill(_, _, latest, _) returned billed {
+        billed == bill
+          and follows(heading, latest, change.version)
+          and jobs.find_latest(id: id) returned some(latest)
+      }
+  }
+
+  // The revision is the one that they named, and is the job's or the latest.
+  claim before jobs.add_version(_, _, heading, _) {
+    heading.revision == change.revision
+      and ((any jobs.find_latest(_, _, _) returned some(latest) {
+        latest.revision == heading.revision
+      }) or any jobs.lock(_, _, _, _) returned locked { locked.revision == heading.revision })
+  }
+
+  // The title is that revision's, and the lines were planned from it for the customer's picks.
+  claim before jobs.add_version(_, _, heading, bill) {
+    any estimates.find_revision(_, _, estimate_id, number) returned some(seen) {
+      number == heading.revision
+        and seen.title == heading.title
+        and (any jobs.lock(_, _, _, _) returned locked { locked.id == estimate_id })
+        and any planning.plan(checked, picks) returned planned {
+          checked.offer == seen.offer.value
+            and planned == bill.lines
+            and every key: Text { picks.has(key) == change.picks.any(each => each == key) }
+        }
+    }
+  }
+
   buyer = Buyer(edit tx, customer)
   reach = customer.reach()
   estimate = jobs.lock(edit tx, reach, buyer.estimates_to_lock(), id)
@@ -51,6 +95,18 @@ fn change_job(customer: Customer, edit tx: Tx, id: Int, change: Change) -> Kept 
 data Cancellation is Json { version: Int, owed_cents: Int }
 
 fn cancel_job(customer: Customer, edit tx: Tx, id: Int, cancellation: Cancellation) -> Kept {
+  claim before jobs.find_latest(_, _, job_id) { job_id == id and jobs.lock(id: id) returned _ }
+  claim before jobs.add_version(_, _, heading, bill) {
+    bill.owed_cents == cancellation.owed_cents
+      and bill.lines.is_empty()
+      and heading.status == :canceled
+      and any next_bill(_, _, latest, _) returned billed {
+        billed == bill
+          and follows(heading, latest, cancellation.version)
+          and jobs.find_latest(id: id) returned some(latest)
+      }
+  }
+
   buyer = Buyer(edit tx, customer)
   reach = customer.reach()
   _ = jobs.lock(edit tx, reach, buyer.estimates_to_lock(), id)
@@ -77,6 +133,22 @@ fn usable_revision(
 
 // Returns what the job would owe if its next version had these lines.
 fn next_bill(edit tx: Tx, reach: Reach, latest: Version, take lines: List<Line>) -> Bill {
+  claim if succeeds { result.lines == old lines }
+  claim if succeeds {
+    latest.owed_cents + result.difference_cents == result.owed_cents
+  }
+
+  // It pays for what the job's marks say was made, and keeps what they say was started.
+  claim if succeeds {
+    any progress.find_marks(_, _, id) returned found {
+      id == latest.id
+        and billing.charges(result, found.made)
+        and any jobs.find_lines(_, _, version) returned earlier {
+          version == latest and marks.keeps_started(found, earlier, result.lines)
+        }
+    }
+  }
+
   marked = progress.find_marks(edit tx, reach, latest.id)
   before = jobs.find_lines(edit tx, reach, latest)
   if marked.altered_piece(before, lines) is some(piece) { fail errors.piece_started(piece) }

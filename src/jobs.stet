@@ -76,6 +76,10 @@ pub fn lock<W: sql.Ownership>(
   estimates: sql.Writable<access.Estimates, W>,
   id: Int,
 ) -> Estimate {
+  claim if succeeds {
+    any Tx.find_for_update<Estimate>(_, _, _) returned some(locked) { locked == result }
+  }
+
   estimate_id = error.found(tx.one<Int>("select estimate_id from {reach.jobs()} where id = {id}"))
   row.required(tx.find_for_update<Estimate>(estimates, estimate_id))
 }
@@ -84,6 +88,15 @@ data LineRow is Row { version: Int, number: Int, line: Line }
 
 // Adds the job that an order makes, with its version 1, and returns its id.
 pub fn add(edit tx: Tx, buyer: Buyer, estimate: Estimate, title: Str, lines: [Line]) -> Int {
+  claim before add_version(_, _, heading, bill) {
+    heading.version == 1
+      and heading.estimate_id == estimate.id
+      and heading.revision == estimate.revision
+      and bill.lines == lines
+      and billing.charges(bill, [])
+      and bill.difference_cents == bill.owed_cents
+  }
+
   id = row.required(
     tx.execute_one<Int>(
       "insert into {buyer.jobs_to_add().under_parent(estimate.id)} (id) values (default) returning id"

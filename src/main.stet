@@ -30,6 +30,13 @@ claim never uses offer_check.recheck except [ordering.plan]
 claim never uses jobs.add except [ordering.place_order]
 claim never uses access.Buyer.jobs_to_add except [jobs.add]
 
+// Likewise, only two add a later version, and one adds marks.
+claim never uses access.Buyer.versions_to_add except [jobs.add_version]
+claim never uses access.Buyer.lines_to_add except [jobs.add_version]
+claim never uses jobs.add_version except [jobs.add, changing.change_job, changing.cancel_job]
+claim never uses access.Author.started_pieces_to_add except [progress.mark_progress]
+claim never uses access.Author.made_setups_to_add except [progress.mark_progress]
+
 fn add_routes(edit router: http.Router<Login>) {
   accounts.add_routes(edit router)
   estimates.add_routes(edit router)

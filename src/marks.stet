@@ -4,7 +4,8 @@ import json { Json }
 import server/row_ids
 import ./billing { MadeSetup }
 import ./offer { RecordKey }
-import ./planning { Line, LineKind }
+import ./planning { Line, LineKind, has_line }
+import ./setups
 
 pub data Marks { started: List<RecordKey>, made: List<MadeSetup> }
 pub Marks is Json
@@ -17,17 +18,70 @@ pub Marks is row_ids.Searchable {
 
 pub data InvalidProgress { problems: List<Problem> }
 
+// ## The rules
+
+spec fn is_made(marks: Marks, key: Str) -> Bool {
+  any setup in marks.made { setup.key == key }
+}
+
+// Whether each line of the piece, apart from its portions, is also in `others`.
+spec fn has_work_in(piece: Str, lines: [Line], others: [Line]) -> Bool {
+  every line in lines {
+    if line.piece == piece and line.kind != :setup {
+      any other in others {
+        other.piece == piece
+          and other.kind != :setup
+          and other.source == line.source
+          and other.name == line.name
+          and other.quantity == line.quantity
+          and other.cents == line.cents
+      }
+    }
+  }
+}
+
+spec fn is_unaltered(piece: Str, before: [Line], after: [Line]) -> Bool {
+  has_work_in(piece, before, after) and has_work_in(piece, after, before)
+}
+
+pub spec fn keeps_started(marks: Marks, before: [Line], after: [Line]) -> Bool {
+  every piece in marks.started { is_unaltered(piece, before, after) }
+}
+
+// ## Marking
+
 // Returns the marks that these keys add. `lines` are those of the job's latest version.
 pub fn Marks.new_among(self, lines: [Line], started: [RecordKey], made: [RecordKey]) -> Marks {
-  pieces = unmarked(started, @started)
-  setups = unmarked(made, @made.map(setup => setup.key))
-  problems = missing(pieces, lines, :piece) + missing(setups, lines, :setup)
+  claim succeeds
+    == ((every key in started { @started.has(key) or has_line(lines, :piece, key) })
+      and every key in made { is_made(self, key) or has_line(lines, :setup, key) })
+
+  claim if succeeds {
+    every key: RecordKey {
+      result.started.has(key) == (started.has(key) and not @started.has(key))
+        and is_made(result, key) == (made.has(key) and not is_made(self, key))
+    }
+  }
+
+  // A setup is marked at all that the job's lines charge for it.
+  claim if succeeds {
+    every setup in result.made { setup.cents == setups.charged(lines, setup.key) }
+  }
+
+  piece_keys = unmarked(started, @started)
+  setup_keys = unmarked(made, @made.map(setup => setup.key))
+  problems = missing(piece_keys, lines, :piece) + missing(setup_keys, lines, :setup)
   if not problems.is_empty() { fail InvalidProgress { problems } }
 
-  Marks { started: pieces, made: setups.map(key => made_setup(lines, key)) }
+  new = Marks { started: piece_keys, made: setup_keys.map(key => made_setup(lines, key)) }
+  prove every at in 0..setup_keys.size { new.made[at].key == setup_keys[at] }
+  prove every key: RecordKey { is_made(new, key) == setup_keys.has(key) }
+  new
 }
 
 fn unmarked(keys: [RecordKey], marked: [RecordKey]) -> List<RecordKey> {
+  claim every key: RecordKey { result.has(key) == (keys.has(key) and not marked.has(key)) }
+
   Set.of(keys).difference(Set.of(marked)).keys()
 }
 
@@ -39,24 +93,39 @@ fn missing(keys: [RecordKey], lines: [Line], kind: LineKind) -> List<Problem> {
 }
 
 fn made_setup(lines: [Line], key: RecordKey) -> MadeSetup {
+  claim result.key == key and result.cents == setups.charged(lines, key)
+
   portions = lines.filter(line => line.kind == :setup and line.source == key)
   MadeSetup { key, name: portions[0].name, cents: planning.total_cents(portions) }
 }
 
+// ## Started pieces
+
 // Returns a started piece whose work isn't the same in two versions' lines, if there is one.
 pub fn Marks.altered_piece(self, before: [Line], after: [Line]) -> RecordKey? {
-  @started.first_where(piece => work_on(piece, before) != work_on(piece, after))
+  claim (result is none) == keeps_started(self, before, after)
+  claim if result is some(piece) {
+    @started.has(piece) and not is_unaltered(piece, before, after)
+  }
+
+  @started.first_where(
+    piece => not (is_all_in(piece, before, after) and is_all_in(piece, after, before))
+  )
 }
 
-type Work { source: RecordKey, name: Text, quantity: Int, cents: Int }
+// Another revision may list the same work in another order.
+fn is_all_in(piece: Str, lines: [Line], others: [Line]) -> Bool {
+  claim result == has_work_in(piece, lines, others)
 
-// It's a set, since another revision may list the same work in another order.
-fn work_on(piece: Str, lines: [Line]) -> Set<Work> {
-  own = lines.filter(line => line.piece == piece and line.kind != :setup)
-  Set.of(own.map(line => Work {
-    source: line.source,
-    name: line.name,
-    quantity: line.quantity,
-    cents: line.cents,
+  kept = work_on(piece, others)
+  work_on(piece, lines).all(line => kept.any(other => {
+    other.source == line.source
+      and other.name == line.name
+      and other.quantity == line.quantity
+      and other.cents == line.cents
   }))
+}
+
+fn work_on(piece: Str, lines: [Line]) -> List<Line> {
+  lines.filter(line => line.piece == piece and line.kind != :setup)
 }

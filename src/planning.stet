@@ -221,6 +221,8 @@ pub fn plan(checked: CheckedOffer, picks: Picks) -> List<Line> {
 pub fn total_cents(lines: [Line]) -> Int { lines.sum(line => line.cents) }
 
 pub fn sources(lines: [Line], kind: LineKind) -> Set<RecordKey> {
+  claim every key: RecordKey { result.has(key) == has_line(lines, kind, key) }
+
   Set.of(lines.filter(line => line.kind == kind).map(line => line.source))
 }
 

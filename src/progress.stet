@@ -28,6 +28,14 @@ data Progress is Json { version: Int, started: List<RecordKey> = [], made: List<
 data StartedPiece is Row { key: RecordKey }
 
 fn mark_progress(staff: Staff<Login>, edit tx: Tx, id: Int, progress: Progress) -> Marks {
+  // Marks take the lock that a change does, and are for the open version that the caller saw.
+  claim before jobs.find_latest(_, _, job_id) { job_id == id and jobs.lock(id: id) returned _ }
+  claim before Tx.insert_all(_, _, _, _) {
+    any jobs.find_latest(_, _, _) returned some(seen) {
+      seen.status == :open and seen.version == progress.version
+    }
+  }
+
   author = Author(edit tx, staff)
   reach = author.reach()
   _ = jobs.lock(edit tx, reach, author.estimates_to_edit(), id)
