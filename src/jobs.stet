@@ -18,8 +18,8 @@ import ./planning { Line }
 import ./progress
 
 pub fn add_routes(edit router: http.Router<Login>) {
-  router.read("GET /jobs", list_jobs)
   router.with(http.Options { cpu: 2s }, group => {
+    group.read("GET /jobs", list_jobs)
     group.query("GET /jobs/:id", show_job)
     group.query("GET /jobs/:id/versions/:number", show_version)
   })

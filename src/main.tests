@@ -884,7 +884,8 @@ test "only staff mark a job, and only with the keys of its latest version" {
     }
 
     expect change(ann, plain_kit, 62_000).status() == 201
-    expect code_of(mark(admin(), made: "block", version: 2)) == "422 invalid_progress"
+    expect mark(admin(), made: "block", version: 2).json_at("problems")
+      == `[{"field":"block","reason":"isn't a setup of the job"}]`
     expect cancel(ann, 0, version: 2).status() == 201
     expect code_of(mark(admin(), made: "die", version: 2)) == "409 canceled"
     expect marks_in(ann.get("/jobs/1")) == ""

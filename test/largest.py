@@ -97,6 +97,7 @@ def check_most_records():
     page = call(ADMIN, "GET", "/reports/rejections")
     assert len(call(ADMIN, "GET", f"/reports/rejections?after={page['next']}")["items"]) == 100
     check_changes(ann, f"/jobs/{job_id}", order, total, offer)
+    check_cancellation(ann, customer_id, order, offer)
 
 
 def check_changes(ann, job, order, total, offer):
@@ -128,6 +129,15 @@ def check_changes(ann, job, order, total, offer):
     assert call(ADMIN, "GET", f"{job}/lines/17100/trace")["source"] == {"setup": setup(199)}
     status, body = send(ann, "POST", f"{job}/cancel", {"version": 3, "owed_cents": 0})
     assert (status, body["code"]) == (409, "piece_started")
+
+
+def check_cancellation(ann, customer_id, order, offer):
+    call(ADMIN, "POST", "/estimates", {"customer_id": customer_id, "title": "All", "offer": offer})
+    job = f"/jobs/{call(ann, 'POST', '/estimates/2/job', order)['id']}"
+    made = [each["key"] for each in offer["setups"]]
+    call(ADMIN, "POST", f"{job}/progress", {"version": 1, "made": made})
+    last = call(ann, "POST", f"{job}/cancel", {"version": 1, "owed_cents": 100 * (MOST_CENTS - 1)})
+    assert last["lines"] == [] and [each["key"] for each in last["unused_setups"]] == made
 
 
 def check_most_broken_links():
