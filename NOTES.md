@@ -36,6 +36,7 @@ Rules 1 to 4 and 8 are about each open version of a job.
 - A made setup that a piece needs is charged at the price in that version's revision. Only an unused one is charged at its marked cost.
 - Across revisions, the same key means the same setup or piece. If a made setup's key has gone, or now names another kind of record, the setup is unused.
 - A started piece's lines may change their order and their links. Its setup portions may change, come or go.
+- A retry with the same idempotency key gets the first reply, so a retried mark doesn't show later ones. If a job's marks came to over 1 MiB, that retry gets 409 `already_done` instead.
 - Keys are sorted by their bytes, so `-` comes before the digits, and `_` between those and the letters.
 - Ids count up across all customers, so the gaps in one customer's ids show roughly how many estimates and jobs the others have.
 - One account's writes take turns, apart from the admin's. A read that's under way when its token is replaced still gets its reply.
