@@ -99,6 +99,23 @@ fn made_setup(lines: [Line], key: RecordKey) -> MadeSetup {
   MadeSetup { key, name: portions[0].name, cents: planning.total_cents(portions) }
 }
 
+// ## Taking marks back
+
+// Fails unless all of these marks can go. `unused` are the unused setups of the job's latest
+// version. Their marks have to stay, or the customer would owe for a setup that's neither made nor
+// needed.
+pub fn Marks.check_removal(self, unused: [MadeSetup], started: [RecordKey], made: [RecordKey]) {
+  charged = Set.of(made).intersection(Set.of(unused.map(setup => setup.key))).keys()
+  problems = problems_with(unmarked(started, @started), "isn't marked as started")
+    + problems_with(unmarked(made, @made.map(setup => setup.key)), "isn't marked as made")
+    + problems_with(charged, "is charged as an unused setup in the job's latest version")
+  if not problems.is_empty() { fail InvalidProgress { problems } }
+}
+
+fn problems_with(keys: [RecordKey], reason: Literal) -> List<Problem> {
+  keys.map(key => Problem { field: key, reason: "{reason}" })
+}
+
 // ## Started pieces
 
 // Returns a started piece whose work isn't the same in two versions' lines, if there is one.

@@ -36,3 +36,25 @@ test "a started piece's portions, links and order may change" {
   revised.pieces[2].operations.reverse()
   expect altered_by(revised) == "none"
 }
+
+// The keys that can't be taken back from a job whose block is unused.
+fn refused_among(started: [RecordKey], made: [RecordKey]) -> Text {
+  block = MadeSetup { key: "block", name: "Block", cents: 7500 }
+  marks = Marks { started: ["folder"], made: [block, MadeSetup { ..block, key: "die" }] }
+  marks.check_removal([block], started, made) catch invalid {
+    return invalid.problems.map(problem => problem.field).join(" ")
+  }
+
+  "none"
+}
+
+test "only a key that has that mark can be taken back, and each other is named once" {
+  expect refused_among([], []) == "none"
+  expect refused_among(["folder", "folder"], ["die", "die"]) == "none"
+  expect refused_among(["tag", "folder", "tag"], ["ink", "die", "ink"]) == "tag ink"
+  expect refused_among(["die"], ["folder"]) == "die folder"
+}
+
+test "an unused setup's mark can't be taken back" {
+  expect refused_among(["folder"], ["block", "die", "block"]) == "block"
+}
