@@ -266,6 +266,14 @@ pub fn Author.made_setups_to_add(self) -> sql.Writable<MadeSetups, sql.Children>
   MadeSetups.under(@reach().job_parents()).writable()
 }
 
+pub fn Author.started_pieces_to_remove(self) -> sql.Writable<StartedPieces, sql.Children> {
+  StartedPieces.under(@reach().job_parents()).writable()
+}
+
+pub fn Author.made_setups_to_remove(self) -> sql.Writable<MadeSetups, sql.Children> {
+  MadeSetups.under(@reach().job_parents()).writable()
+}
+
 // ## Decisions
 
 pub type Decisions {}

@@ -286,5 +286,18 @@ pub Migrations is db.Schema {
           group by piece, source, name, quantity, cents having count(*) <> 2)
         """,
     ),
+
+    // A mark can be taken back, unless what the job owes depends on it.
+    db_rules.on_delete(
+      "unused_setup_stays_made",
+      "made_setup",
+      """
+        not (
+          select unused_setups from job_version where job_id = old.job_id order by version desc limit 1
+        ) @> jsonb_build_array(jsonb_build_object('key', old.key))
+        """,
+    ).ignorable(),
+    db_rules.drop("started_piece_is_kept").ignorable(),
+    db_rules.drop("made_setup_is_kept").ignorable(),
   ]
 }

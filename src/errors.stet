@@ -30,6 +30,13 @@ pub fn invalid_progress(problems: [Problem]) -> Error {
   )
 }
 
+pub fn invalid_unmarking(problems: [Problem]) -> Error {
+  error.with_problems(
+    error.new(422, "That can't be taken back.", code: "invalid_progress"),
+    first_of(problems),
+  )
+}
+
 pub fn stale_revision(latest: Int) -> Error {
   error.conflict("The estimate is at revision {latest}.", code: "stale_revision")
 }

@@ -15,7 +15,7 @@ import ./offer_check { check }
 import ./planning
 import ./samples { foil_kit, folders_json, plain_kit }
 import ./scene {
-  add_estimate, admin, cancel, change, code_of, join, mark, order_of, preview, revise,
+  add_estimate, admin, cancel, change, code_of, join, mark, order_of, preview, revise, unmark,
 }
 import ./billing
 
@@ -306,9 +306,10 @@ test "a write that's on its way when its token is replaced is refused" {
   with_server(() => {
     ann = (2, ann_with_estimate())
     (eve, max) = (join("eve", :estimator), join("max", :manager))
-    route = each(0..8)
-    (id, client) = [ann, eve, eve, max, max, ann, ann, eve][route]
+    route = each(0..9)
+    (id, client) = [ann, eve, eve, max, max, ann, ann, eve, eve][route]
     if route >= 5 { expect order(ann.1, plain).status() == 201 }
+    if route == 8 { expect mark(admin(), made: "die").status() == 200 }
     slow = client.with_slow_body(1s)
     statuses = tasks.map_index(2, i => {
       if i == 0 {
@@ -324,7 +325,8 @@ test "a write that's on its way when its token is replaced is refused" {
         4 => slow.post("/accounts/2/token", "\{}")
         5 => change(slow, plain, 50_500)
         6 => cancel(slow, 0)
-        else => mark(slow, made: "die")
+        7 => mark(slow, made: "die")
+        else => unmark(slow, made: "die")
       }
 
       reply.status()
@@ -892,15 +894,13 @@ test "only staff mark a job, and only with the keys of its latest version" {
   })
 }
 
-test "the database refuses any change to a mark" {
+test "the database refuses to alter a mark" {
   with_server(() => {
     _ = ann_with_job()
     expect mark(admin(), started: "folder", made: "die").status() == 200
     with db.Pool = db.new_pool(), db.Db = test_db.of_scene() {
       expect refusal("update started_piece set key = 'insert'") == "started_piece_is_final"
-      expect refusal("delete from started_piece") == "started_piece_is_kept"
       expect refusal("update made_setup set cents = 0") == "made_setup_is_final"
-      expect refusal("delete from made_setup") == "made_setup_is_kept"
     }
   })
 }
@@ -1078,6 +1078,131 @@ test "the database refuses a version that drops or alters a started piece" {
   })
 }
 
+// ## Taking marks back
+
+test "a piece whose mark is taken back can be changed again" {
+  with_server(() => {
+    ann = ann_with_job()
+    expect mark(join("eve", :estimator).1, started: "folder insert").status() == 200
+    expect code_of(change(ann, plain_kit, 62_000)) == "409 piece_started"
+
+    left = unmark(join("max", :manager).1, started: "folder")
+    expect left.status() == 200 and left.body == `{"started":["insert"],"made":[]}`
+    job = ann.get("/jobs/1")
+    expect marks_in(job) == "insert" and version_in(job) == as_ordered
+
+    changed = change(ann, plain_kit, 62_000)
+    expect changed.status() == 201
+    expect version_in(changed) == "2 open: 12 lines, total 62000, owed 62000, difference -14500"
+    refused = cancel(ann, 0, version: 2)
+    expect code_of(refused) == "409 piece_started" and refused.text_at("error").contains("insert")
+  })
+}
+
+test "a setup whose mark is taken back isn't charged as made" {
+  with_server(() => {
+    ann = ann_with_job()
+    (_, eve) = join("eve", :estimator)
+    expect mark(eve, made: "die block").status() == 200
+    left = `{"started":[],"made":[{"key":"die","name":"Cutting die","cents":10000}]}`
+    expect unmark(eve, made: "block block").body == left
+    expect eve.post("/jobs/1/unmark", `{"version":1}`).body == left
+
+    expect code_of(cancel(ann, 17_500)) == "409 amount_differs"
+    expect version_in(cancel(ann, 10_000))
+      == "2 canceled: 0 lines, total 0, owed 10000, difference -66500, die 10000"
+  })
+}
+
+test "taking back one job's marks leaves another's" {
+  with_server(() => {
+    ann = ann_with_job()
+    expect order(ann, foil_kit, id: add_estimate(2).int_at("id")).int_at("id") == 2
+    for id in 1..=2 {
+      expect mark(admin(), "folder", "die", id: id).status() == 200
+    }
+
+    expect unmark(admin(), "folder", "die").body == `{"started":[],"made":[]}`
+    expect version_in(cancel(ann, 0)) == "2 canceled: 0 lines, total 0, owed 0, difference -76500"
+    expect marks_in(ann.get("/jobs/2")) == "folder, die 10000"
+  })
+}
+
+test "a setup that's marked again takes its name and cost from the latest version" {
+  with_server(() => {
+    ann = ann_with_job()
+    (_, eve) = join("eve", :estimator)
+    expect marks_in(mark(admin(), made: "block")) == "block 7500"
+    brass = folders_json.replace("Stamping block", "Brass block").replace("7500", "9000")
+    expect revise(1, 1, brass).status() == 200
+    expect change(ann, foil_kit, 78_000, revision: 2).status() == 201
+
+    expect marks_in(unmark(eve, made: "block", version: 2)) == ""
+    expect mark(eve, made: "block", version: 2).json_at("made")
+      == `[{"key":"block","name":"Brass block","cents":9000}]`
+    expect bill_in(preview(ann, plain_kit, version: 2, revision: 2))
+      == "12 lines, total 62000, owed 71000, difference -7000, block 9000"
+  })
+}
+
+test "only staff take marks back, and a refusal takes back none" {
+  with_server(() => {
+    ann = ann_with_job()
+    (_, eve) = join("eve", :estimator)
+    expect mark(eve, started: "folder", made: "die").status() == 200
+    expect unmark(ann, started: "folder").status() == 403
+    expect unmark(ann, made: "die").status() == 403
+    expect unmark(eve, made: "die", id: 2).status() == 404
+    for body in [`{"made":["die"]}`, `{"version":1,"made":["die","Not a key"]}`] {
+      expect eve.post("/jobs/1/unmark", body).status() == 400
+    }
+
+    for made in ["die", "block"] {
+      expect code_of(unmark(eve, made: made, version: 2)) == "409 stale_version"
+    }
+
+    for started in ["", "folder"] {
+      refused = unmark(eve, started, made: "die block")
+      expect code_of(refused) == "422 invalid_progress"
+      expect refused.json_at("problems") == `[{"field":"block","reason":"isn't marked as made"}]`
+    }
+
+    expect code_of(unmark(eve, started: "die")) == "422 invalid_progress"
+    expect marks_in(ann.get("/jobs/1")) == "folder, die 10000"
+
+    expect order(ann, foil_kit, id: add_estimate(2).int_at("id")).int_at("id") == 2
+    expect cancel(ann, 0, id: 2).status() == 201
+    for version in 1..=2 {
+      expect code_of(unmark(eve, started: "folder", version: version, id: 2)) == "409 canceled"
+    }
+  })
+}
+
+test "a mark stays for just as long as the latest version charges its setup as unused" {
+  with_server(() => {
+    ann = ann_with_job()
+    expect mark(admin(), started: "insert", made: "die block").status() == 200
+    expect change(ann, plain_kit, 69_500).status() == 201
+
+    refused = unmark(admin(), "insert", "die block", version: 2)
+    expect code_of(refused) == "422 invalid_progress"
+    expect refused.json_at("problems")
+      == `[{"field":"block","reason":"is charged as an unused setup in the job's latest version"}]`
+    expect marks_in(ann.get("/jobs/1")) == "insert, block 7500, die 10000"
+    expect marks_in(unmark(admin(), "insert", "die", version: 2)) == "block 7500"
+    with db.Pool = db.new_pool(), db.Db = test_db.of_scene() {
+      expect refusal("delete from made_setup") == "unused_setup_stays_made"
+    }
+
+    second = ann.get("/jobs/1/versions/2").body
+    expect change(ann, foil_kit, 76_500, version: 2).status() == 201
+    expect marks_in(unmark(admin(), made: "block", version: 3)) == ""
+    expect version_in(change(ann, plain_kit, 62_000, version: 3))
+      == "4 open: 12 lines, total 62000, owed 62000, difference -14500"
+    expect ann.get("/jobs/1/versions/2").body == second
+  })
+}
+
 // ## Drawn offers
 
 test "drawn offers are ordered, traced and counted as they are by the model" (seed: Int) {
@@ -1235,7 +1360,9 @@ fn set_up_customer(name: Str) -> access_test.Customer {
   _ = change(customer, plain, 50_500, id: job_ids[0])
   _ = cancel(customer, 0, version: 2, id: job_ids[0])
   _ = preview(customer, plain, id: job_ids[1])
-  _ = mark(admin(), started: "folder", made: "die", id: job_ids[1])
+  _ = mark(admin(), started: "folder insert", made: "die ink", id: job_ids[1])
+  _ = unmark(admin(), started: "folder insert", made: "die ink", id: job_ids[1])
+  _ = mark(admin(), started: "folder insert", made: "die ink", id: job_ids[1])
   for path in ["/estimates", "/jobs"] {
     _ = customer.get("{path}?after={customer.get("{path}?limit=1").text_at("next")}")
   }
@@ -1256,6 +1383,7 @@ fn set_up_customer(name: Str) -> access_test.Customer {
       "POST /estimates",
       "PUT /estimates/:id",
       "POST /jobs/:id/progress",
+      "POST /jobs/:id/unmark",
       "/jobs/:id/lines/*",
       "/reports/*",
     ],

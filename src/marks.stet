@@ -10,7 +10,7 @@ import ./setups
 pub data Marks { started: List<RecordKey>, made: List<MadeSetup> }
 pub Marks is Json
 
-// A mark is never deleted, so a retry may always be shown it.
+// A retry gets its first reply, even if that shows a mark which has since been taken back.
 pub Marks is row_ids.Searchable {
   skip started
   skip made

@@ -1,4 +1,5 @@
-// Staff mark a job's progress. A mark is permanent, and belongs to the job and not to a version.
+// Staff mark a job's progress, and take back their mistakes. A mark belongs to the job and not to a
+// version.
 import json { Json }
 import sql { Row }
 import server/db { Tx }
@@ -14,6 +15,7 @@ import ./offer { RecordKey }
 pub fn add_routes(edit router: http.Router<Login>) {
   router.with(http.Options { max_body: 256 << 10, cpu: 2s }, group => {
     group.change("POST /jobs/:id/progress", mark_progress)
+    group.change("POST /jobs/:id/unmark", unmark)
   })
 }
 
@@ -50,4 +52,27 @@ fn mark_progress(staff: Staff<Login>, edit tx: Tx, id: Int, progress: Progress) 
   _ = tx.insert_all(author.started_pieces_to_add().under_parent(id), pieces)
   _ = tx.insert_all(author.made_setups_to_add().under_parent(id), new.made)
   find_marks(edit tx, reach, id)
+}
+
+fn unmark(staff: Staff<Login>, edit tx: Tx, id: Int, mistaken: Progress) -> Marks {
+  author = Author(edit tx, staff)
+  reach = author.reach()
+  _ = jobs.lock(edit tx, reach, author.estimates_to_edit(), id)
+  latest = jobs.version_seen(edit tx, reach, id, mistaken.version)
+  marked = find_marks(edit tx, reach, id)
+  marked.check_removal(latest.unused_setups.value, mistaken.started, mistaken.made) catch invalid {
+    fail errors.invalid_unmarking(invalid.problems)
+  }
+
+  remove_marks(edit tx, author, id, mistaken.started, mistaken.made)
+  find_marks(edit tx, reach, id)
+}
+
+fn remove_marks(edit tx: Tx, author: Author, id: Int, started: [RecordKey], made: [RecordKey]) {
+  tx.execute(
+    "delete from {author.started_pieces_to_remove()} where job_id = {id} and key = any({started})"
+  )
+  tx.execute(
+    "delete from {author.made_setups_to_remove()} where job_id = {id} and key = any({made})"
+  )
 }

@@ -96,6 +96,14 @@ pub fn cancel(by: TestClient, owed: Int, version: Int = 1, id: Int = 1) -> Reply
   )
 }
 
+fn progress(started: Str, made: Str, version: Int) -> Text {
+  json.object()
+    .put("version", version)
+    .put("started", started.words().list())
+    .put("made", made.words().list())
+    .finish()
+}
+
 pub fn mark(
   by: TestClient,
   started: Str = "",
@@ -103,11 +111,17 @@ pub fn mark(
   version: Int = 1,
   id: Int = 1,
 ) -> Reply {
-  body = json.object()
-    .put("version", version)
-    .put("started", started.words().list())
-    .put("made", made.words().list())
-  by.post("/jobs/{id}/progress", body.finish())
+  by.post("/jobs/{id}/progress", progress(started, made, version))
+}
+
+pub fn unmark(
+  by: TestClient,
+  started: Str = "",
+  made: Str = "",
+  version: Int = 1,
+  id: Int = 1,
+) -> Reply {
+  by.post("/jobs/{id}/unmark", progress(started, made, version))
 }
 
 // Returns a refusal's status and code.
