@@ -1203,6 +1203,76 @@ test "a mark stays for just as long as the latest version charges its setup as u
   })
 }
 
+test "a key that has both kinds of mark loses only the one that's named" {
+  with_server(() => {
+    ann = ann_with_job()
+    expect mark(admin(), made: "block").status() == 200
+    renamed = folders_json.replace(`"block"`, `"brass"`).replace(`"insert"`, `"block"`)
+    expect revise(1, 1, renamed).status() == 200
+    expect change(ann, plain_kit, 69_500, revision: 2).status() == 201
+    expect marks_in(mark(admin(), started: "block", version: 2)) == "block, block 7500"
+    expect marks_in(unmark(admin(), started: "block", version: 2)) == "block 7500"
+  })
+}
+
+test "of ten requests at once to take a mark back, one does, and its retry takes back no more" {
+  with_server(() => {
+    ann = ann_with_job()
+    staff = [admin(), join("eve", :estimator).1, join("max", :manager).1]
+    marking = admin().with_header("idempotency-key", "mark-1")
+    expect mark(marking, started: "folder").status() == 200
+
+    clients = List.filled_by(10, i => staff[i % 3].with_header("idempotency-key", "unmark-{i}"))
+    replies = tasks.map_index(10, i => unmark(clients[i], started: "folder"))
+    refused = replies.filter(reply => reply.status() != 200)
+    expect refused.size == 9 and refused.all(reply => code_of(reply) == "422 invalid_progress")
+
+    // A late retry of the mistake doesn't make it again.
+    expect marks_in(mark(marking, started: "folder")) == "folder"
+    expect marks_in(ann.get("/jobs/1")) == ""
+
+    expect mark(admin(), started: "folder").status() == 200
+    winner = replies.find_where(reply => reply.status() == 200) else panic("one succeeded")
+    retried = unmark(clients[winner], started: "folder")
+    expect retried.status() == 200 and retried.body == replies[winner].body
+    expect marks_in(retried) == "" and marks_in(ann.get("/jobs/1")) == "folder"
+  })
+}
+
+test "a change that races the taking back of a mark comes wholly before it or after it" {
+  with_server(() => {
+    ann = ann_with_job()
+    expect mark(admin(), made: "block").status() == 200
+    delays = [10ms, each(0..21) * 1ms]
+    replies = tasks.map_index(2, i => {
+      wait(delays[i])
+      if i == 0 { change(ann, plain_kit, 69_500) } else { unmark(admin(), made: "block") }
+    })
+
+    job = ann.get("/jobs/1")
+    if replies[0].status() == 201 {
+      expect code_of(replies[1]) == "409 stale_version" and marks_in(job) == "block 7500"
+    } else {
+      expect code_of(replies[0]) == "409 amount_differs" and replies[1].status() == 200
+      expect version_in(job) == as_ordered and marks_in(job) == ""
+    }
+  })
+}
+
+test "whatever fails as marks are taken back, all of them go or none, and a retry finishes" {
+  set_time_limit(5m)
+  with_server(() => {
+    ann = ann_with_job()
+    before = marks_in(mark(admin(), "folder insert", "die ink"))
+    after = "insert, ink 5000"
+    retrying = admin().with_header("idempotency-key", "unmark-1")
+    _ = simulate(() => unmark(retrying, "folder", "die"))
+    expect [before, after].has(marks_in(ann.get("/jobs/1")))
+    expect marks_in(unmark(retrying, "folder", "die")) == after
+    expect marks_in(ann.get("/jobs/1")) == after
+  })
+}
+
 // ## Drawn offers
 
 test "drawn offers are ordered, traced and counted as they are by the model" (seed: Int) {
