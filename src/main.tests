@@ -1318,6 +1318,31 @@ fn mark_at_random(edit rng: random.Rng, edit job: model.Job) {
     return
   }
 
+  expect_marks(reply, job)
+}
+
+// Takes back some of job 1's marks, with a drawn key now and then, and expects what the model does.
+fn unmark_at_random(edit rng: random.Rng, edit job: model.Job) {
+  var started = drawn.keys(edit rng, "p", Size(rng.below(6) / 5))
+  var made = drawn.keys(edit rng, "s", Size(rng.below(6) / 5))
+  for key in job.started {
+    if rng.below(2) == 0 { started.push(key) }
+  }
+
+  for setup in job.made {
+    if rng.below(2) == 0 { made.push(setup.key) }
+  }
+
+  reply = unmark(admin(), started.join(" "), made.join(" "), job.version)
+  job = job.unmarked(started, made) else {
+    expect code_of(reply) == "422 invalid_progress"
+    return expect_marks(admin().get("/jobs/1"), job)
+  }
+
+  expect_marks(reply, job)
+}
+
+fn expect_marks(reply: Reply, job: model.Job) {
   expect reply.json_at("started") == json.encode(job.started)
   expect reply.json_at("made") == json.encode(job.made)
 }
@@ -1354,7 +1379,7 @@ fn expect_bill(reply: Reply, job: model.Job, lines: [planning.Line]) {
   expect reply.int_at("difference_cents") == job.owed_with(lines) - job.owed_cents
 }
 
-test "a drawn job is marked, changed and canceled as it is by the model" (seed: Int) {
+test "a drawn job is marked, unmarked, changed and canceled as it is by the model" (seed: Int) {
   set_time_limit(2m)
   with_server(() => {
     (ann_id, ann) = join("ann", :customer)
@@ -1367,17 +1392,18 @@ test "a drawn job is marked, changed and canceled as it is by the model" (seed: 
     lines = model.job(offered, picks) else panic("they were drawn to be ordered")
     var job = model.Job { lines, owed_cents: lines.sum(line => line.cents) }
     var offers: List<Offer> = [offered], saved = Map<Int, Text>()
-    for _ in 0..30 {
+    for _ in 0..40 {
       if not saved.has(job.version) {
         saved[job.version] = ann.get("/jobs/1/versions/{job.version}").body
       }
 
-      match rng.below(8) {
+      match rng.below(9) {
         0 => {
           offers.push(drawn.revision(edit rng, offers[offers.size - 1]))
           expect revise(1, offers.size - 1, json.encode(offers[offers.size - 1])).status() == 200
         }
         1..=3 => mark_at_random(edit rng, edit job)
+        4 => unmark_at_random(edit rng, edit job)
         else => change_at_random(edit rng, edit job, ann, offers)
       }
     }

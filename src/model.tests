@@ -178,6 +178,18 @@ pub fn Job.marked(self, started: [Text], made: [Text]) -> Job? {
   next
 }
 
+// It's none if a key doesn't have that mark, or if the job would then owe for what wasn't made.
+pub fn Job.unmarked(self, started: [Text], made: [Text]) -> Job? {
+  if started.any(key => not @started.has(key)) { return none }
+  if made.any(key => not @made.any(setup => setup.key == key)) { return none }
+
+  var next = copy self
+  next.started.retain(key => not started.has(key))
+  next.made.retain(setup => not made.has(setup.key))
+  if next.owed_with(@lines) != @owed_cents { return none }
+  next
+}
+
 pub fn Job.unused_with(self, lines: [Line]) -> List<MadeSetup> {
   @made.filter(setup => lines_from(lines, :setup, setup.key).is_empty())
 }
