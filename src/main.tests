@@ -1273,6 +1273,24 @@ test "whatever fails as marks are taken back, all of them go or none, and a retr
   })
 }
 
+const steps_before_unmarking = 38
+
+// These leave the old job as the build before marks could be taken back had it.
+const with_old_job = database.Migrations.steps[..steps_before_versions]
+  + [db.step("old_job", old_job)]
+  + database.Migrations.steps[steps_before_versions..steps_before_unmarking]
+
+test "marks that were saved when they were permanent can be taken back" {
+  old_marks: Sql = """
+    insert into started_piece values (1, 'card');
+    insert into made_setup values (1, 'die', 'Die', 900)
+    """
+  test_db.run(main, with_old_job, inserts: [old_marks], () => {
+    expect marks_in(admin().get("/jobs/1")) == "card, die 900"
+    expect marks_in(unmark(admin(), "card", "die")) == ""
+  })
+}
+
 // ## Drawn offers
 
 test "drawn offers are ordered, traced and counted as they are by the model" (seed: Int) {
