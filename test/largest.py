@@ -129,6 +129,20 @@ def check_changes(ann, job, order, total, offer):
     assert call(ADMIN, "GET", f"{job}/lines/17100/trace")["source"] == {"setup": setup(199)}
     status, body = send(ann, "POST", f"{job}/cancel", {"version": 3, "owed_cents": 0})
     assert (status, body["code"]) == (409, "piece_started")
+    check_unmarking(job, marks, [each["key"] for each in others["setups"]])
+
+
+def check_unmarking(job, marks, needed):
+    """Takes back all that can go of 300 marks. The setups in `marks` are unused, so they stay."""
+    call(ADMIN, "POST", f"{job}/progress", {"version": 3, "made": needed})
+    for made in (UNKNOWN_KEYS, needed + [each["key"] for each in marks["made"]]):
+        status, body = send(ADMIN, "POST", f"{job}/unmark", {"version": 3, "made": made})
+        assert status == 422 and len(body["problems"]) == 100
+
+    # The repeats fill the request.
+    mistaken = {"version": 3, "started": marks["started"] * 19, "made": needed * 20}
+    first, retried = (call(ADMIN, "POST", f"{job}/unmark", mistaken, "unmark") for _ in range(2))
+    assert first == retried == {"started": [], "made": marks["made"]}
 
 
 def check_cancellation(ann, customer_id, order, offer):
