@@ -105,7 +105,20 @@ fn made_setup(lines: [Line], key: RecordKey) -> MadeSetup {
 // version. Their marks have to stay, or the customer would owe for a setup that's neither made nor
 // needed.
 pub fn Marks.check_removal(self, unused: [MadeSetup], started: [RecordKey], made: [RecordKey]) {
-  charged = Set.of(made).intersection(Set.of(unused.map(setup => setup.key))).keys()
+  claim succeeds
+    == ((every key in started { @started.has(key) })
+      and (every key in made { is_made(self, key) })
+      and every setup in unused { not made.has(setup.key) })
+
+  // Nobody is left paying for an unused setup that no longer counts as made.
+  claim if succeeds {
+    every setup in unused {
+      if @made.has(setup) { @made.filter(each => not made.has(each.key)).has(setup) }
+    }
+  }
+
+  named = Set.of(made)
+  charged = unused.filter(setup => named.has(setup.key)).map(setup => setup.key)
   problems = problems_with(unmarked(started, @started), "isn't marked as started")
     + problems_with(unmarked(made, @made.map(setup => setup.key)), "isn't marked as made")
     + problems_with(charged, "is charged as an unused setup in the job's latest version")

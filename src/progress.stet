@@ -55,6 +55,27 @@ fn mark_progress(staff: Staff<Login>, edit tx: Tx, id: Int, progress: Progress) 
 }
 
 fn unmark(staff: Staff<Login>, edit tx: Tx, id: Int, mistaken: Progress) -> Marks {
+  // The job and its marks are read once it's locked.
+  claim before jobs.find_latest(_, _, job_id) { job_id == id and jobs.lock(id: id) returned _ }
+  claim before find_marks(_, _, job_id) { job_id == id and jobs.lock(id: id) returned _ }
+
+  // All of the marks that were named go, from this job, and no others.
+  claim if succeeds { remove_marks returned _ }
+  claim before remove_marks(_, _, job_id, started, made) {
+    job_id == id and started == mistaken.started and made == mistaken.made
+  }
+
+  // They've all passed the check, for the open version that the caller saw.
+  claim before remove_marks(_, _, _, started, made) {
+    any jobs.find_latest(_, _, _) returned some(seen) {
+      seen.status == :open
+        and seen.version == mistaken.version
+        and any find_marks(_, _, _) returned found {
+          Marks.check_removal(found, seen.unused_setups.value, started, made) returned _
+        }
+    }
+  }
+
   author = Author(edit tx, staff)
   reach = author.reach()
   _ = jobs.lock(edit tx, reach, author.estimates_to_edit(), id)
