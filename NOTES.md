@@ -38,7 +38,7 @@ Rules 1 to 4 and 8 are about each open version of a job.
 - A made setup that a piece needs is charged at the price in that version's revision. Only an unused one is charged at its marked cost.
 - Across revisions, the same key means the same setup or piece. If a made setup's key has gone, or now names another kind of record, the setup is unused.
 - A started piece's lines may change their order and their links. Its setup portions may change, come or go.
-- Any estimator or manager may take back a mark of an open job, whoever made it, unless the latest version has that setup among its `unused_setups`. What earlier versions charged doesn't matter.
+- Any estimator or manager may take back a mark of an open job, whoever made it, unless the latest version charges for that setup among its `unused_setups`. What earlier versions charged doesn't matter. A free one's mark can go, though that version still lists it.
 - A piece or a setup whose mark was taken back counts as never started or made, and no record of the mark is kept. If a setup is marked again, it takes its name and cost from the latest version.
 - A retry with the same idempotency key gets the first reply and changes nothing, so a retry of marking or of taking back shows the marks as they were then. If a job's marks came to over 1 MiB, that retry gets 409 `already_done` instead.
 - Keys are sorted by their bytes, so `-` comes before the digits, and `_` between those and the letters.

@@ -292,7 +292,7 @@ pub Migrations is db.Schema {
       "unused_setup_stays_made",
       "made_setup",
       """
-        not (
+        old.cents = 0 or not (
           select unused_setups from job_version where job_id = old.job_id order by version desc limit 1
         ) @> jsonb_build_array(jsonb_build_object('key', old.key))
         """,

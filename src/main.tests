@@ -1203,6 +1203,22 @@ test "a mark stays for just as long as the latest version charges its setup as u
   })
 }
 
+test "an unused setup's mark can be taken back if nothing is owed for it" {
+  with_server(() => {
+    ann = ann_with_estimate()
+    expect revise(1, 1, folders_json.replace("7500", "0")).status() == 200
+    expect order(ann, foil_kit, revision: 2).status() == 201
+    expect mark(admin(), made: "block").status() == 200
+    changed = version_in(change(ann, plain_kit, 62_000, revision: 2))
+    expect changed == "2 open: 12 lines, total 62000, owed 62000, difference -7000, block 0"
+
+    expect marks_in(unmark(admin(), made: "block", version: 2)) == ""
+    expect version_in(ann.get("/jobs/1")) == changed
+    expect version_in(cancel(ann, 0, version: 2))
+      == "3 canceled: 0 lines, total 0, owed 0, difference -62000"
+  })
+}
+
 test "a key that has both kinds of mark loses only the one that's named" {
   with_server(() => {
     ann = ann_with_job()

@@ -38,8 +38,8 @@ test "a started piece's portions, links and order may change" {
 }
 
 // The keys that can't be taken back from a job whose block is unused.
-fn refused_among(started: [RecordKey], made: [RecordKey]) -> Text {
-  block = MadeSetup { key: "block", name: "Block", cents: 7500 }
+fn refused_among(started: [RecordKey], made: [RecordKey], cents: Int = 7500) -> Text {
+  block = MadeSetup { key: "block", name: "Block", cents }
   marks = Marks { started: ["folder"], made: [block, MadeSetup { ..block, key: "die" }] }
   marks.check_removal([block], started, made) catch invalid {
     return invalid.problems.map(problem => problem.field).join(" ")
@@ -55,6 +55,8 @@ test "only a key that has that mark can be taken back, and each other is named o
   expect refused_among(["die"], ["folder"]) == "die folder"
 }
 
-test "an unused setup's mark can't be taken back" {
+test "an unused setup's mark can't be taken back, unless it's free" {
+  expect refused_among([], ["block"], cents: 0) == "none"
+  expect refused_among([], ["block"], cents: 1) == "block"
   expect refused_among(["folder"], ["block", "die", "block"]) == "block"
 }
