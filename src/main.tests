@@ -1307,6 +1307,104 @@ test "marks that were saved when they were permanent can be taken back" {
   })
 }
 
+// ## Refunds
+
+test "a canceled job is refunded for each setup whose mark is taken back, and stays canceled" {
+  with_server(() => {
+    ann = ann_with_job()
+    (_, eve) = join("eve", :estimator)
+    expect mark(eve, made: "die block").status() == 200
+    canceled = cancel(ann, 17_500)
+
+    left = unmark(eve, made: "block", version: 2)
+    expect left.status() == 200
+    expect left.body == `{"started":[],"made":[{"key":"die","name":"Cutting die","cents":10000}]}`
+    expect version_in(ann.get("/jobs/1"))
+      == "3 canceled: 0 lines, total 0, owed 10000, difference -7500, die 10000"
+    expect ann.get("/jobs/1/versions/2").body == canceled.body
+
+    for refused in [
+      preview(ann, foil_kit, version: 3),
+      change(ann, foil_kit, 76_500, version: 3),
+      cancel(ann, 10_000, version: 3),
+      mark(eve, made: "die", version: 3),
+    ] {
+      expect code_of(refused) == "409 canceled"
+    }
+
+    expect code_of(unmark(eve, started: "folder", version: 3)) == "422 invalid_progress"
+    expect marks_in(unmark(eve, made: "die", version: 3)) == ""
+    expect version_in(ann.get("/jobs/1"))
+      == "4 canceled: 0 lines, total 0, owed 0, difference -10000"
+  })
+}
+
+test "marks that are taken back together make one refund" {
+  with_server(() => {
+    ann = ann_with_job()
+    expect mark(admin(), made: "die block").status() == 200
+    expect cancel(ann, 17_500).status() == 201
+    expect marks_in(unmark(admin(), made: "die block", version: 2)) == ""
+    expect version_in(ann.get("/jobs/1"))
+      == "3 canceled: 0 lines, total 0, owed 0, difference -17500"
+  })
+}
+
+test "a refund keeps an open job's revision, title and lines, whatever the estimate now says" {
+  with_server(() => {
+    ann = ann_with_job()
+    expect mark(admin(), made: "block").status() == 200
+    changed = change(ann, plain_kit, 69_500)
+    expect mark(admin(), started: "folder", version: 2).status() == 200
+    expect revise(1, 1, folders_json.replace("21000", "25000"), "Dearer kit").status() == 200
+    report = tallies("")
+
+    left = unmark(join("max", :manager).1, made: "block", version: 2)
+    expect left.status() == 200 and left.body == `{"started":["folder"],"made":[]}`
+    job = ann.get("/jobs/1")
+    expect version_in(job) == "3 open: 12 lines, total 62000, owed 62000, difference -7500"
+    expect job.int_at("revision") == 1 and job.text_at("title") == "Press kit"
+    expect job.json_at("lines") == changed.json_at("lines")
+    for number in 1..=12 {
+      expect admin().get("/jobs/1/lines/{number}/trace").int_at("revision") == 1
+    }
+
+    expect tallies("") == report
+    expect code_of(change(ann, plain_kit, 62_000, version: 2)) == "409 stale_version"
+  })
+}
+
+test "a refund happens once, or not at all" {
+  with_server(() => {
+    ann = ann_with_job()
+    staff = [admin(), join("eve", :estimator).1, join("max", :manager).1]
+    expect mark(admin(), made: "die block").status() == 200
+    expect change(ann, plain_kit, 69_500).status() == 201
+    before = ann.get("/jobs/1").body
+
+    expect unmark(ann, made: "block", version: 2).status() == 403
+    partly = unmark(admin(), made: "block ink", version: 2)
+    expect code_of(partly) == "422 invalid_progress"
+    expect partly.json_at("problems") == `[{"field":"ink","reason":"isn't marked as made"}]`
+    expect ann.get("/jobs/1").body == before
+
+    clients = List.filled_by(10, i => staff[i % 3].with_header("idempotency-key", "unmark-{i}"))
+    replies = tasks.map_index(10, i => unmark(clients[i], made: "block", version: 2))
+    refused = replies.filter(reply => reply.status() != 200)
+    expect refused.size == 9 and refused.all(reply => code_of(reply) == "409 stale_version")
+    refunded = "3 open: 12 lines, total 62000, owed 62000, difference -7500"
+    expect version_in(ann.get("/jobs/1")) == refunded
+
+    for i, first in replies {
+      retried = unmark(clients[i], made: "block", version: 2)
+      expect retried.status() == first.status() and retried.body == first.body
+    }
+
+    expect marks_in(unmark(admin(), made: "die", version: 3)) == ""
+    expect version_in(ann.get("/jobs/1")) == refunded
+  })
+}
+
 // ## Drawn offers
 
 test "drawn offers are ordered, traced and counted as they are by the model" (seed: Int) {
