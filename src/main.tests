@@ -1465,13 +1465,28 @@ fn unmark_at_random(edit rng: random.Rng, edit job: model.Job) {
     if rng.below(2) == 0 { made.push(setup.key) }
   }
 
+  before = admin().get("/jobs/1")
   reply = unmark(admin(), started.join(" "), made.join(" "), job.version)
-  job = job.unmarked(started, made) else {
-    expect code_of(reply) == "422 invalid_progress"
-    return expect_marks(admin().get("/jobs/1"), job)
+  after = admin().get("/jobs/1")
+  next = job.unmarked(started, made) else {
+    expect code_of(reply) == "422 invalid_progress" and after.body == before.body
+    return expect_marks(after, job)
   }
 
-  expect_marks(reply, job)
+  expect reply.status() == 200 and after.int_at("version") == next.version
+  expect_marks(reply, next)
+
+  // The customer owes for the same work as before, and for just the setups that are still made.
+  expect after.int_at("owed_cents") == next.owed_with(job.lines)
+  for field in ["status", "revision", "title", "lines"] {
+    expect after.json_at(field) == before.json_at(field)
+  }
+
+  if next.version != job.version {
+    expect_bill(after, model.Job { ..next, owed_cents: job.owed_cents }, job.lines)
+  }
+
+  job = next
 }
 
 fn expect_marks(reply: Reply, job: model.Job) {
@@ -1543,9 +1558,12 @@ test "a drawn job is marked, unmarked, changed and canceled as it is by the mode
     canceled = cancel(ann, job.owed_with([]), job.version)
     if job.started.is_empty() {
       expect_bill(canceled, job, [])
+      job = model.Job { ..job, lines: [], owed_cents: job.owed_with([]), version: job.version + 1 }
     } else {
       expect code_of(canceled) == "409 piece_started"
     }
+
+    for _ in 0..3 { unmark_at_random(edit rng, edit job) }
 
     latest = ann.get("/jobs/1")
     versions =

@@ -178,7 +178,7 @@ pub fn Job.marked(self, started: [Text], made: [Text]) -> Job? {
   next
 }
 
-// It's none if a key doesn't have that mark, or if the job would then owe for what wasn't made.
+// It's none if a key doesn't have that mark. If less is then owed, a new version says so.
 pub fn Job.unmarked(self, started: [Text], made: [Text]) -> Job? {
   if started.any(key => not @started.has(key)) { return none }
   if made.any(key => not @made.any(setup => setup.key == key)) { return none }
@@ -186,7 +186,8 @@ pub fn Job.unmarked(self, started: [Text], made: [Text]) -> Job? {
   var next = copy self
   next.started.retain(key => not started.has(key))
   next.made.retain(setup => not made.has(setup.key))
-  if next.owed_with(@lines) != @owed_cents { return none }
+  next.owed_cents = next.owed_with(@lines)
+  if next.owed_cents < @owed_cents { next.version += 1 }
   next
 }
 
