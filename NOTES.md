@@ -1,7 +1,7 @@
 # Notes
 
 ## Open questions
-- **How should a mistaken mark be put right once the customer is paying for it?** Say `block` is marked made, and Ann then drops the foil and agrees to pay for the unused block. Taking that mark back would leave her owing for an unmade setup that she doesn't need (rule 11), since it adds no version and none can be altered (rule 5). So today it gets 422 `invalid_progress`. The way round is for her to change to picks that need the setup, and to change again once staff have taken the mark back. A direct way would need a version that refunds her, or an exception to rule 11.
+None.
 
 ## What must always hold
 Rules 1 to 4 and 8 are about each open version of a job.
@@ -18,9 +18,10 @@ Rules 1 to 4 and 8 are about each open version of a job.
 10. Once my token has been replaced, nothing more is saved with the old one, even by a request that was already on its way.
 11. I pay for a made setup exactly once, whatever I change, and never for an unmade one that I don't need.
 12. Work that's started is never dropped or altered.
-13. I only owe an amount that I agreed to, and my job's differences add up to it.
+13. I owe what I last agreed to, less any refunds since, and my job's differences add up to that.
 14. Only staff can take a mark back.
 15. A request takes back all of the marks that it names or none, and never another mark, on this job or any other.
+16. A refund alters no line and no saved version, and never reopens my job. It's the only version that can follow a cancellation, and the only one that I don't have to agree to.
 
 ## Other rules
 - A line's price is rounded to the nearest cent, and a half rounds up. There's one currency, and no tax or discount.
@@ -33,12 +34,12 @@ Rules 1 to 4 and 8 are about each open version of a job.
 - There are no drafts. A customer sees each revision as soon as it's saved, and can order only from the latest.
 - Any estimator or manager may edit any estimate, even after it has become a job. Its customer can't be changed, and no estimate or revision is ever deleted.
 - Staff can't order, change or cancel for a customer. But a manager issues each token and sees it, so could act as anyone.
-- A canceled job is final, and a reorder takes a new estimate.
+- A canceled job is never reopened, and a reorder takes a new estimate.
 - A change that alters nothing still adds a version, whose difference is 0.
 - A made setup that a piece needs is charged at the price in that version's revision. Only an unused one is charged at its marked cost.
 - Across revisions, the same key means the same setup or piece. If a made setup's key has gone, or now names another kind of record, the setup is unused.
 - A started piece's lines may change their order and their links. Its setup portions may change, come or go.
-- Any estimator or manager may take back a mark of an open job, whoever made it, unless the latest version charges for that setup among its `unused_setups`. What earlier versions charged doesn't matter. A free one's mark can go, though that version still lists it.
+- Any estimator or manager may take back any mark, whoever made it. Only what the latest version charges is refunded. A free unused setup's mark goes with no refund, so that version still lists it, and the next doesn't.
 - A piece or a setup whose mark was taken back counts as never started or made, and no record of the mark is kept. If a setup is marked again, it takes its name and cost from the latest version.
 - A retry with the same idempotency key gets the first reply and changes nothing, so a retry of marking or of taking back shows the marks as they were then. If a job's marks came to over 1 MiB, that retry gets 409 `already_done` instead.
 - Keys are sorted by their bytes, so `-` comes before the digits, and `_` between those and the letters.

@@ -224,13 +224,22 @@ pub fn Buyer.jobs_to_add(self) -> sql.Writable<Jobs, sql.Children> {
   Jobs.under(@customer.reach().parents).writable()
 }
 
-pub fn Buyer.versions_to_add(self) -> sql.Writable<Versions, sql.Children> {
-  Versions.under(@customer.reach().job_parents()).writable()
+// What it takes to add a version to a job.
+pub data VersionTables {
+  versions: sql.Writable<Versions, sql.Children>,
+  lines: sql.Writable<Lines, sql.Children>,
 }
 
-pub fn Buyer.lines_to_add(self) -> sql.Writable<Lines, sql.Children> {
-  Lines.under(@customer.reach().job_parents()).writable()
+fn version_tables(within: Reach) -> VersionTables {
+  VersionTables {
+    versions: Versions.under(within.job_parents()).writable(),
+    lines: Lines.under(within.job_parents()).writable(),
+  }
 }
+
+pub fn Buyer.versions_to_add(self) -> VersionTables { version_tables(@customer.reach()) }
+
+pub fn Author.refunds_to_add(self) -> VersionTables { version_tables(@reach()) }
 
 // ## Marks
 

@@ -162,7 +162,7 @@ type Kept = http.Noted<db.NoNote, Added>
 
 fn add_if_agreed(edit tx: Tx, buyer: Buyer, heading: Heading, bill: Bill, agreed: Int) -> Kept {
   if agreed != bill.owed_cents { fail errors.amount_differs(bill.owed_cents) }
-  jobs.add_version(edit tx, buyer, heading, bill)
+  jobs.add_version(edit tx, buyer.versions_to_add(), heading, bill)
   http.Noted { note: (), reply: Added { id: heading.id, version: heading.version } }
 }
 

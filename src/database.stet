@@ -299,5 +299,28 @@ pub Migrations is db.Schema {
     ).ignorable(),
     db_rules.drop("started_piece_is_kept").ignorable(),
     db_rules.drop("made_setup_is_kept").ignorable(),
+
+    // A job's differences still add up to what it owes, but a refund may follow a cancellation.
+    db_rules.on_insert(
+      "difference_is_from_the_last",
+      "job_version",
+      """
+        new.owed_cents - new.difference_cents = case when new.version = 1 then 0 else (
+          select owed_cents from job_version
+          where job_id = new.job_id and version = new.version - 1) end
+        """,
+    ).ignorable(),
+    db_rules.on_insert(
+      "canceled_job_is_only_refunded",
+      "job_version",
+      """
+        not exists (
+          select 1 from job_version
+          where job_id = new.job_id and version = new.version - 1 and status = 'canceled'
+            and not (new.status = status and new.revision = revision and new.title = title
+              and new.difference_cents < 0))
+        """,
+    ).ignorable(),
+    db_rules.drop("version_follows_the_last").ignorable(),
   ]
 }

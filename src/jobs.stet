@@ -9,7 +9,7 @@ import server/http { MaybeStaff }
 import server/owned
 import server/row
 import server/verbs { Verbs }
-import ./access { Buyer, Login, Reach }
+import ./access { Author, Buyer, Login, Reach, VersionTables }
 import ./billing { Bill, MadeSetup }
 import ./errors
 import ./estimates { Estimate }
@@ -111,13 +111,37 @@ pub fn add(edit tx: Tx, buyer: Buyer, estimate: Estimate, title: Str, lines: [Li
     title,
   }
 
-  add_version(edit tx, buyer, heading, billing.bill(lines, [], 0))
+  add_version(edit tx, buyer.versions_to_add(), heading, billing.bill(lines, [], 0))
   id
 }
 
-pub fn add_version(edit tx: Tx, buyer: Buyer, heading: Heading, bill: Bill) {
+// Adds a version with the same work as `latest`, which only pays for the setups that are still
+// made.
+pub fn add_refund(edit tx: Tx, author: Author, latest: Version, made: [MadeSetup]) {
+  claim if succeeds { add_version returned _ }
+  claim add_version.calls.size <= 1
+
+  // It doesn't reopen the job, move it to another revision or alter a line.
+  claim before add_version(_, _, heading, bill) {
+    heading.id == latest.id
+      and heading.version == latest.version + 1
+      and heading.status == latest.status
+      and heading.revision == latest.revision
+      and heading.title == latest.title
+      and any find_lines(_, _, version) returned lines { version == latest and bill.lines == lines }
+  }
+
+  claim before add_version(_, _, _, bill) {
+    billing.charges(bill, made) and latest.owed_cents + bill.difference_cents == bill.owed_cents
+  }
+
+  bill = billing.bill(find_lines(edit tx, author.reach(), latest), made, latest.owed_cents)
+  add_version(edit tx, author.refunds_to_add(), latest.next_heading(), bill)
+}
+
+pub fn add_version(edit tx: Tx, tables: VersionTables, heading: Heading, bill: Bill) {
   tx.execute("""
-    insert into {buyer.versions_to_add().under_parent(heading.id)}
+    insert into {tables.versions.under_parent(heading.id)}
       (version, status, estimate_id, revision, title, total_cents, line_count, unused_setups,
         owed_cents, difference_cents)
     values ({heading.version}, {heading.status}, {heading.estimate_id}, {heading.revision},
@@ -131,7 +155,7 @@ pub fn add_version(edit tx: Tx, buyer: Buyer, heading: Heading, bill: Bill) {
     line: bill.lines[at],
   })
 
-  _ = tx.insert_all(buyer.lines_to_add().under_parent(heading.id), rows)
+  _ = tx.insert_all(tables.lines.under_parent(heading.id), rows)
 }
 
 // ## Reading
@@ -170,6 +194,13 @@ pub fn find_lines(edit tx: Tx, reach: Reach, version: Version) -> List<Line> {
 pub fn version_seen(edit tx: Tx, reach: Reach, id: Int, number: Int) -> Version {
   latest = error.found(find_latest(edit tx, reach, id))
   if latest.status == :canceled { fail errors.canceled() }
+  if number != latest.version { fail errors.stale_version(latest.version) }
+  latest
+}
+
+// The same, for a job that may have been canceled.
+pub fn any_version_seen(edit tx: Tx, reach: Reach, id: Int, number: Int) -> Version {
+  latest = error.found(find_latest(edit tx, reach, id))
   if number != latest.version { fail errors.stale_version(latest.version) }
   latest
 }

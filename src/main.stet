@@ -30,10 +30,24 @@ claim never uses offer_check.recheck except [ordering.plan]
 claim never uses jobs.add except [ordering.place_order]
 claim never uses access.Buyer.jobs_to_add except [jobs.add]
 
-// Likewise, only two add a later version, one adds marks, and one takes them back.
-claim never uses access.Buyer.versions_to_add except [jobs.add_version]
-claim never uses access.Buyer.lines_to_add except [jobs.add_version]
-claim never uses jobs.add_version except [jobs.add, changing.change_job, changing.cancel_job]
+// Likewise, two add a version that the customer agrees to, one adds marks, and one takes them back,
+// with any refund.
+claim never uses access.Buyer.versions_to_add except [
+  jobs.add,
+  changing.change_job,
+  changing.cancel_job,
+]
+
+claim never uses access.Author.refunds_to_add except [jobs.add_refund]
+
+claim never uses jobs.add_version except [
+  jobs.add,
+  jobs.add_refund,
+  changing.change_job,
+  changing.cancel_job,
+]
+
+claim never uses jobs.add_refund except [progress.unmark]
 claim never uses access.Author.started_pieces_to_add except [progress.mark_progress]
 claim never uses access.Author.made_setups_to_add except [progress.mark_progress]
 claim never uses access.Author.started_pieces_to_remove except [progress.remove_marks]

@@ -673,11 +673,11 @@ test "the database refuses a version that doesn't follow from the last" {
     _ = ann_with_job()
     with db.Pool = db.new_pool(), db.Db = test_db.of_scene() {
       expect refusal(cancellation(1, 0, 0)) == "job_version_pkey"
-      expect refusal(cancellation(3, 0, -76_500)) == "version_follows_the_last"
-      expect refusal(cancellation(2, 0, 0)) == "version_follows_the_last"
+      expect refusal(cancellation(3, 0, -76_500)) == "difference_is_from_the_last"
+      expect refusal(cancellation(2, 0, 0)) == "difference_is_from_the_last"
       expect refusal(cancellation(2, 1, -76_499)) == "version_adds_up"
       expect refusal(cancellation(2, 0, -76_500)) == "none"
-      expect refusal(cancellation(3, 0, 0)) == "version_follows_the_last"
+      expect refusal(cancellation(3, 0, 0)) == "canceled_job_is_only_refunded"
       expect refusal("delete from job_version where version = 2") == "version_is_kept"
     }
   })
@@ -1172,23 +1172,17 @@ test "only staff take marks back, and a refusal takes back none" {
 
     expect order(ann, foil_kit, id: add_estimate(2).int_at("id")).int_at("id") == 2
     expect cancel(ann, 0, id: 2).status() == 201
-    for version in 1..=2 {
-      expect code_of(unmark(eve, started: "folder", version: version, id: 2)) == "409 canceled"
-    }
+    expect code_of(unmark(eve, started: "folder", id: 2)) == "409 stale_version"
+    expect code_of(unmark(eve, started: "folder", version: 2, id: 2)) == "422 invalid_progress"
   })
 }
 
-test "a mark stays for just as long as the latest version charges its setup as unused" {
+test "there's no refund unless the latest version charges that setup as unused" {
   with_server(() => {
     ann = ann_with_job()
     expect mark(admin(), started: "insert", made: "die block").status() == 200
     expect change(ann, plain_kit, 69_500).status() == 201
 
-    refused = unmark(admin(), "insert", "die block", version: 2)
-    expect code_of(refused) == "422 invalid_progress"
-    expect refused.json_at("problems")
-      == `[{"field":"block","reason":"is charged as an unused setup in the job's latest version"}]`
-    expect marks_in(ann.get("/jobs/1")) == "insert, block 7500, die 10000"
     expect marks_in(unmark(admin(), "insert", "die", version: 2)) == "block 7500"
     with db.Pool = db.new_pool(), db.Db = test_db.of_scene() {
       expect refusal("delete from made_setup") == "unused_setup_stays_made"
@@ -1203,7 +1197,7 @@ test "a mark stays for just as long as the latest version charges its setup as u
   })
 }
 
-test "an unused setup's mark can be taken back if nothing is owed for it" {
+test "taking back the mark of an unused setup that's free adds no version" {
   with_server(() => {
     ann = ann_with_estimate()
     expect revise(1, 1, folders_json.replace("7500", "0")).status() == 200
@@ -1402,6 +1396,91 @@ test "a refund happens once, or not at all" {
 
     expect marks_in(unmark(admin(), made: "die", version: 3)) == ""
     expect version_in(ann.get("/jobs/1")) == refunded
+  })
+}
+
+test "whatever fails during a refund, the mark and the charge go together, and a retry finishes" {
+  set_time_limit(5m)
+  with_server(() => {
+    ann = ann_with_job()
+    expect mark(admin(), made: "block").status() == 200
+    expect change(ann, plain_kit, 69_500).status() == 201
+    before = ann.get("/jobs/1").body
+    retrying = admin().with_header("idempotency-key", "unmark-1")
+    _ = simulate(() => unmark(retrying, made: "block", version: 2))
+    between = ann.get("/jobs/1").body
+
+    expect marks_in(unmark(retrying, made: "block", version: 2)) == ""
+    after = ann.get("/jobs/1")
+    expect version_in(after) == "3 open: 12 lines, total 62000, owed 62000, difference -7500"
+    expect marks_in(after) == "" and (between == before or between == after.body)
+  })
+}
+
+test "a change that races a refund comes wholly before it or after it" {
+  with_server(() => {
+    ann = ann_with_job()
+    expect mark(admin(), made: "block").status() == 200
+    expect change(ann, plain_kit, 69_500).status() == 201
+    delays = [10ms, each(0..21) * 1ms]
+    replies = tasks.map_index(2, i => {
+      wait(delays[i])
+      if i == 0 { change(ann, foil_kit, 76_500, 2) } else { unmark(admin(), "", "block", 2) }
+    })
+
+    job = ann.get("/jobs/1")
+    if replies[0].status() == 201 {
+      expect code_of(replies[1]) == "409 stale_version" and marks_in(job) == "block 7500"
+      expect version_in(job) == "3 open: 15 lines, total 76500, owed 76500, difference 7000"
+    } else {
+      expect code_of(replies[0]) == "409 stale_version" and marks_in(job) == ""
+      expect version_in(job) == "3 open: 12 lines, total 62000, owed 62000, difference -7500"
+    }
+  })
+}
+
+// Takes back job 1's marks, and adds a version 3 that owes nothing. It has one line if it's open.
+fn refund(status: Str, revision: Int, title: Str) -> sql.Statement {
+  """
+    with marks as (delete from made_setup),
+      lines as (
+        insert into job_line
+        select 1, number, piece, kind, source, name, quantity, cents, requires, needed_by, 3
+        from job_line where number = 1 and {status} = 'open')
+    insert into job_version
+    values (1, 3, {status}, 1, {revision}, {title}, 0, ({status} = 'open')::int, '[]', 0, -7500)
+    """
+}
+
+test "the database lets only a refund follow a cancellation" {
+  with_server(() => {
+    ann = ann_with_job()
+    expect mark(admin(), made: "block").status() == 200 and cancel(ann, 7500).status() == 201
+    expect revise(1, 1, dearer_die).status() == 200
+    with db.Pool = db.new_pool(), db.Db = test_db.of_scene() {
+      rule = "canceled_job_is_only_refunded"
+      expect refusal("delete from made_setup") == "unused_setup_stays_made"
+      expect refusal(refund("open", 1, "Press kit")) == rule
+      expect refusal(refund("canceled", 2, "Press kit")) == rule
+      expect refusal(refund("canceled", 1, "Other")) == rule
+      expect refusal(refund("canceled", 1, "Press kit")) == "none"
+    }
+  })
+}
+
+const steps_before_refunds = 41
+
+test "a job that was canceled when that was final is refunded" {
+  steps = with_old_job + database.Migrations.steps[steps_before_unmarking..steps_before_refunds]
+  old_cancellation: Sql = """
+    with made as (insert into made_setup values (1, 'die', 'Die', 900))
+    insert into job_version values
+      (1, 2, 'canceled', 1, 1, 'Card', 0, 0, '[\{"key": "die", "name": "Die", "cents": 900}]', 900, -100)
+    """
+  test_db.run(main, steps, inserts: [old_cancellation], () => {
+    expect marks_in(unmark(admin(), made: "die", version: 2)) == ""
+    expect version_in(admin().get("/jobs/1"))
+      == "3 canceled: 0 lines, total 0, owed 0, difference -900"
   })
 }
 

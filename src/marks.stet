@@ -101,30 +101,13 @@ fn made_setup(lines: [Line], key: RecordKey) -> MadeSetup {
 
 // ## Taking marks back
 
-// Fails unless all of these marks can go. `unused` are the unused setups of the job's latest
-// version. Unless it's free, each keeps its mark, or the customer would owe for a setup that's
-// neither made nor needed.
-pub fn Marks.check_removal(self, unused: [MadeSetup], started: [RecordKey], made: [RecordKey]) {
+// Fails unless each of these keys has that mark.
+pub fn Marks.check_removal(self, started: [RecordKey], made: [RecordKey]) {
   claim succeeds
-    == ((every key in started { @started.has(key) })
-      and (every key in made { is_made(self, key) })
-      and every setup in unused { setup.cents == 0 or not made.has(setup.key) })
+    == ((every key in started { @started.has(key) }) and every key in made { is_made(self, key) })
 
-  // Nobody is left paying for an unused setup that no longer counts as made.
-  claim if succeeds {
-    every setup in unused {
-      if @made.has(setup) and not @made.filter(each => not made.has(each.key)).has(setup) {
-        setup.cents == 0
-      }
-    }
-  }
-
-  named = Set.of(made)
-  charged =
-    unused.filter(setup => setup.cents != 0 and named.has(setup.key)).map(setup => setup.key)
   problems = problems_with(unmarked(started, @started), "isn't marked as started")
     + problems_with(unmarked(made, @made.map(setup => setup.key)), "isn't marked as made")
-    + problems_with(charged, "is charged as an unused setup in the job's latest version")
   if not problems.is_empty() { fail InvalidProgress { problems } }
 }
 

@@ -37,11 +37,10 @@ test "a started piece's portions, links and order may change" {
   expect altered_by(revised) == "none"
 }
 
-// The keys that can't be taken back from a job whose block is unused.
-fn refused_among(started: [RecordKey], made: [RecordKey], cents: Int = 7500) -> Text {
-  block = MadeSetup { key: "block", name: "Block", cents }
-  marks = Marks { started: ["folder"], made: [block, MadeSetup { ..block, key: "die" }] }
-  marks.check_removal([block], started, made) catch invalid {
+// The keys that can't be taken back from a job whose folder is started and whose die is made.
+fn refused_among(started: [RecordKey], made: [RecordKey]) -> Text {
+  marks = Marks { started: ["folder"], made: [MadeSetup { key: "die", name: "Die", cents: 900 }] }
+  marks.check_removal(started, made) catch invalid {
     return invalid.problems.map(problem => problem.field).join(" ")
   }
 
@@ -53,10 +52,4 @@ test "only a key that has that mark can be taken back, and each other is named o
   expect refused_among(["folder", "folder"], ["die", "die"]) == "none"
   expect refused_among(["tag", "folder", "tag"], ["ink", "die", "ink"]) == "tag ink"
   expect refused_among(["die"], ["folder"]) == "die folder"
-}
-
-test "an unused setup's mark can't be taken back, unless it's free" {
-  expect refused_among([], ["block"], cents: 0) == "none"
-  expect refused_among([], ["block"], cents: 1) == "block"
-  expect refused_among(["folder"], ["block", "die", "block"]) == "block"
 }

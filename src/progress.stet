@@ -1,5 +1,5 @@
 // Staff mark a job's progress, and take back their mistakes. A mark belongs to the job and not to a
-// version.
+// version, but taking one back refunds whatever was being charged because of it.
 import json { Json }
 import sql { Row }
 import server/db { Tx }
@@ -65,28 +65,49 @@ fn unmark(staff: Staff<Login>, edit tx: Tx, id: Int, mistaken: Progress) -> Mark
     job_id == id and started == mistaken.started and made == mistaken.made
   }
 
-  // They've all passed the check, for the open version that the caller saw.
+  // They've all passed the check, for the version that the caller saw.
   claim before remove_marks(_, _, _, started, made) {
+    (any jobs.find_latest(_, _, _) returned some(seen) { seen.version == mistaken.version })
+      and any find_marks(_, _, _) returned found {
+        Marks.check_removal(found, started, made) returned _
+      }
+  }
+
+  // There's one refund if the customer was paying for any of those setups as unused, and otherwise
+  // none. It follows the latest version, and goes by the marks that remain.
+  claim if succeeds {
     any jobs.find_latest(_, _, _) returned some(seen) {
-      seen.status == :open
-        and seen.version == mistaken.version
-        and any find_marks(_, _, _) returned found {
-          Marks.check_removal(found, seen.unused_setups.value, started, made) returned _
-        }
+      jobs.add_refund.calls.size == Int(any setup in seen.unused_setups.value {
+        setup.cents != 0 and mistaken.made.has(setup.key)
+      })
     }
+  }
+
+  claim before jobs.add_refund(_, _, refunded, made) {
+    jobs.find_latest(id: id) returned some(refunded)
+      and remove_marks returned _
+      and after remove_marks(_, _, _, _, _) returned _ {
+        any find_marks(_, _, _) returned left { left.made == made }
+      }
   }
 
   author = Author(edit tx, staff)
   reach = author.reach()
   _ = jobs.lock(edit tx, reach, author.estimates_to_edit(), id)
-  latest = jobs.version_seen(edit tx, reach, id, mistaken.version)
+  latest = jobs.any_version_seen(edit tx, reach, id, mistaken.version)
   marked = find_marks(edit tx, reach, id)
-  marked.check_removal(latest.unused_setups.value, mistaken.started, mistaken.made) catch invalid {
+  marked.check_removal(mistaken.started, mistaken.made) catch invalid {
     fail errors.invalid_unmarking(invalid.problems)
   }
 
   remove_marks(edit tx, author, id, mistaken.started, mistaken.made)
-  find_marks(edit tx, reach, id)
+  remaining = find_marks(edit tx, reach, id)
+  named = Set.of(mistaken.made)
+  if latest.unused_setups.value.any(setup => setup.cents != 0 and named.has(setup.key)) {
+    jobs.add_refund(edit tx, author, latest, remaining.made)
+  }
+
+  remaining
 }
 
 fn remove_marks(edit tx: Tx, author: Author, id: Int, started: [RecordKey], made: [RecordKey]) {

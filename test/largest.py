@@ -129,20 +129,26 @@ def check_changes(ann, job, order, total, offer):
     assert call(ADMIN, "GET", f"{job}/lines/17100/trace")["source"] == {"setup": setup(199)}
     status, body = send(ann, "POST", f"{job}/cancel", {"version": 3, "owed_cents": 0})
     assert (status, body["code"]) == (409, "piece_started")
-    check_unmarking(job, marks, [each["key"] for each in others["setups"]])
+    check_unmarking(job, marks, [each["key"] for each in others["setups"]], first)
 
 
-def check_unmarking(job, marks, needed):
-    """Takes back all that can go of 300 marks. The setups in `marks` are unused, so they stay."""
+def check_unmarking(job, marks, needed, latest):
+    """Takes back 300 marks. The setups in `marks` are unused, so they're refunded."""
     call(ADMIN, "POST", f"{job}/progress", {"version": 3, "made": needed})
-    for made in (UNKNOWN_KEYS, needed + [each["key"] for each in marks["made"]]):
-        status, body = send(ADMIN, "POST", f"{job}/unmark", {"version": 3, "made": made})
-        assert status == 422 and len(body["problems"]) == 100
+    status, body = send(ADMIN, "POST", f"{job}/unmark", {"version": 3, "made": UNKNOWN_KEYS})
+    assert status == 422 and len(body["problems"]) == 100
 
     # The repeats fill the request.
     mistaken = {"version": 3, "started": marks["started"] * 19, "made": needed * 20}
     first, retried = (call(ADMIN, "POST", f"{job}/unmark", mistaken, "unmark") for _ in range(2))
     assert first == retried == {"started": [], "made": marks["made"]}
+
+    unused = {"version": 3, "made": [each["key"] for each in marks["made"]] * 39}
+    first, retried = (call(ADMIN, "POST", f"{job}/unmark", unused, "refund") for _ in range(2))
+    assert first == retried == {"started": [], "made": []}
+    refund = call(ADMIN, "GET", job)
+    assert (refund["version"], refund["owed_cents"]) == (4, latest["total_cents"])
+    assert refund["lines"] == latest["lines"] and refund["unused_setups"] == []
 
 
 def check_cancellation(ann, customer_id, order, offer):
@@ -152,6 +158,8 @@ def check_cancellation(ann, customer_id, order, offer):
     call(ADMIN, "POST", f"{job}/progress", {"version": 1, "made": made})
     last = call(ann, "POST", f"{job}/cancel", {"version": 1, "owed_cents": 100 * (MOST_CENTS - 1)})
     assert last["lines"] == [] and [each["key"] for each in last["unused_setups"]] == made
+    call(ADMIN, "POST", f"{job}/unmark", {"version": 2, "made": made})
+    assert call(ann, "GET", job)["difference_cents"] == -last["owed_cents"]
 
 
 def check_most_broken_links():
