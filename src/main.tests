@@ -1000,6 +1000,58 @@ test "the database refuses a version that doesn't pay for just what was made" {
   })
 }
 
+// ## Setups whose keys change
+
+const rekeyed_die = folders_json.replace(`"die"`, `"die-2"`)
+
+test "a made die isn't charged again under a new key, unless it has a new name too" {
+  with_server(() => {
+    ann = ann_with_job()
+    expect mark(admin(), made: "die").status() == 200
+    expect revise(1, 1, rekeyed_die).status() == 200
+    for refused in [
+      preview(ann, foil_kit, revision: 2),
+      change(ann, foil_kit, 86_500, revision: 2),
+      change(ann, foil_kit, 76_500, revision: 2),
+    ] {
+      expect refused.status() == 409 and refused.text_at("code") == "setup_rekeyed"
+      expect refused.text_at("error").contains("setup die ")
+    }
+
+    expect preview(ann, foil_kit).int_at("owed_cents") == 76_500
+    expect revise(1, 2, folders_json).status() == 200
+    expect preview(ann, foil_kit, revision: 3).int_at("owed_cents") == 76_500
+
+    expect revise(1, 3, rekeyed_die.replace("Cutting die", "Second die")).status() == 200
+    expect bill_in(preview(ann, foil_kit, revision: 4))
+      == "15 lines, total 76500, owed 86500, difference 10000, die 10000"
+  })
+}
+
+test "two setups may have one name, until the made one's key goes" {
+  with_server(() => {
+    ann = ann_with_job()
+    expect mark(admin(), made: "block").status() == 200
+    var offered = samples.folders_with(`["foil", "stamp"]`, `["foil"]`)
+    offered.setups.push(offer.Setup {
+      key: "block-2",
+      name: "Stamping block",
+      cents: 6000,
+      needed_by: ["emboss"],
+    })
+
+    expect revise(1, 1, json.encode(offered)).status() == 200
+    expect bill_in(preview(ann, "{plain_kit} emboss", revision: 2))
+      == "15 lines, total 73500, owed 81000, difference 4500, block 7500"
+
+    offered.setups.retain(setup => setup.key != "block")
+    expect revise(1, 2, json.encode(offered)).status() == 200
+    refused = preview(ann, "{plain_kit} emboss", revision: 3)
+    expect refused.status() == 409 and refused.text_at("code") == "setup_rekeyed"
+    expect preview(ann, plain_kit, revision: 3).int_at("owed_cents") == 69_500
+  })
+}
+
 // ## Started pieces
 
 test "a piece that's on the press can't be changed or canceled, but the others can" {
