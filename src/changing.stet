@@ -81,6 +81,15 @@ fn change_job(customer: Customer, edit tx: Tx, id: Int, change: Change) -> Kept 
     }
   }
 
+  // The customer doesn't pay again for a made setup whose key that revision has changed.
+  claim before jobs.add_version(_, _, heading, bill) {
+    any estimates.find_revision(_, _, _, _) returned some(seen) {
+      any progress.find_marks(_, _, job_id) returned found {
+        job_id == heading.id and marks.rekeys_nothing(found, seen.offer.value.setups, bill.lines)
+      }
+    }
+  }
+
   buyer = Buyer(edit tx, customer)
   reach = customer.reach()
   estimate = jobs.lock(edit tx, reach, buyer.estimates_to_lock(), id)

@@ -111,14 +111,21 @@ pub fn order(edit rng: Rng) -> (Offer, Set<Text>) {
 }
 
 // It's another offer with many of the same keys, or this one with some setups repriced or gone.
+// Those that stay may have another name, another key or both.
 pub fn revision(edit rng: Rng, offered: Offer) -> Offer {
   if rng.below(3) == 0 { return order(edit rng).0 }
 
   var setups = List<Setup>()
   for setup in offered.setups {
     if rng.below(3) > 0 {
-      setups.push(Setup { ..setup, name: "Revised", cents: cents(edit rng) })
+      name = one_of(edit rng, [setup.name[..], setup.name, "Revised"])
+      setups.push(Setup { ..setup, name, cents: cents(edit rng) })
     }
+  }
+
+  for at in 0..setups.size {
+    key: RecordKey = "s{rng.below(5)}"
+    if rng.below(3) > 0 and setups.all(setup => setup.key != key) { setups[at].key = key }
   }
 
   Offer { ..offered, setups }

@@ -1571,6 +1571,14 @@ test "drawn offers are ordered, traced and counted as they are by the model" (se
   })
 }
 
+// Ann, who is account 2, orders job 1 from a new estimate.
+fn order_drawn(ann: TestClient, offered: Offer, picks: Set<Text>) -> model.Job {
+  expect add_estimate(2, json.encode(offered)).status() == 201
+  expect order(ann, picks.keys().join(" ")).status() == 201
+  lines = model.job(offered, picks) else panic("they were drawn to be ordered")
+  model.Job { lines, owed_cents: lines.sum(line => line.cents) }
+}
+
 // Marks some drawn keys of job 1, and expects what the model does.
 fn mark_at_random(edit rng: random.Rng, edit job: model.Job) {
   started = drawn.keys(edit rng, "p", Size(rng.below(5) / 4))
@@ -1641,6 +1649,9 @@ fn change_at_random(edit rng: random.Rng, edit job: model.Job, ann: TestClient, 
     expect code_of(reply) == "422 invalid_picks" and shown.body == reply.body
   } else if job.started_work(lines) != job.started_work(job.lines) {
     expect code_of(reply) == "409 piece_started" and shown.body == reply.body
+  } else if job.rekeyed_by(offers[revision - 1], lines).first() is some(key) {
+    expect reply.status() == 409 and reply.text_at("code") == "setup_rekeyed"
+    expect reply.text_at("error").contains("setup {key} ") and shown.body == reply.body
   } else if owed_cents != job.owed_with(lines) {
     expect code_of(reply) == "409 amount_differs"
   } else {
@@ -1660,15 +1671,12 @@ fn expect_bill(reply: Reply, job: model.Job, lines: [planning.Line]) {
 test "a drawn job is marked, unmarked, changed and canceled as it is by the model" (seed: Int) {
   set_time_limit(2m)
   with_server(() => {
-    (ann_id, ann) = join("ann", :customer)
+    (_, ann) = join("ann", :customer)
     var rng = random.new(seed)
     (offered, picks) = drawn.order(edit rng)
-    expect add_estimate(ann_id, json.encode(offered)).status() == 201
-    expect order(ann, picks.keys().join(" ")).status() == 201
+    var job = order_drawn(ann, offered, picks)
     report = reported_outcomes()
 
-    lines = model.job(offered, picks) else panic("they were drawn to be ordered")
-    var job = model.Job { lines, owed_cents: lines.sum(line => line.cents) }
     var offers: List<Offer> = [offered], saved = Map<Int, Text>()
     for _ in 0..40 {
       if not saved.has(job.version) {
@@ -1702,6 +1710,29 @@ test "a drawn job is marked, unmarked, changed and canceled as it is by the mode
     expect versions.sum(each => each.int_at("difference_cents")) == latest.int_at("owed_cents")
     for number, body in saved { expect versions[number - 1].body == body }
     expect latest.json_at("made") == json.encode(job.made) and reported_outcomes() == report
+  })
+}
+
+// The test above seldom has a made setup when its key changes.
+test "a drawn job whose setups are made moves to each revision as it does in the model" (
+  seed: Int,
+) {
+  set_time_limit(2m)
+  with_server(() => {
+    (_, ann) = join("ann", :customer)
+    var rng = random.new(seed)
+    (offered, picks) = drawn.order(edit rng)
+    var job = order_drawn(ann, offered, picks), offers: List<Offer> = [offered]
+    for _ in 0..10 {
+      made: List<Text> =
+        job.lines.filter(line => line.kind == :setup and rng.below(4) > 0).map(line => line.source)
+      job = job.marked([], made) else panic("they're in its lines")
+      expect_marks(mark(admin(), "", made.join(" "), job.version), job)
+
+      offers.push(drawn.revision(edit rng, offers[job.revision - 1]))
+      expect revise(1, offers.size - 1, json.encode(offers[offers.size - 1])).status() == 200
+      for _ in 0..3 { change_at_random(edit rng, edit job, ann, offers) }
+    }
   })
 }
 

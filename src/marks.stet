@@ -3,7 +3,7 @@ import error { Problem }
 import json { Json }
 import server/row_ids
 import ./billing { MadeSetup }
-import ./offer { RecordKey }
+import ./offer { RecordKey, Setup }
 import ./planning { Line, LineKind, has_line }
 import ./setups
 
@@ -46,6 +46,18 @@ spec fn is_unaltered(piece: Str, before: [Line], after: [Line]) -> Bool {
 
 pub spec fn keeps_started(marks: Marks, before: [Line], after: [Line]) -> Bool {
   every piece in marks.started { is_unaltered(piece, before, after) }
+}
+
+// Whether these lines, from a revision with these setups, may charge for a made one under a new
+// key.
+pub spec fn is_rekeyed(setup: MadeSetup, marks: Marks, offered: [Setup], lines: [Line]) -> Bool {
+  (every other in offered { other.key != setup.key }) and any line in lines {
+    line.kind == :setup and line.name == setup.name and not is_made(marks, line.source)
+  }
+}
+
+pub spec fn rekeys_nothing(marks: Marks, offered: [Setup], lines: [Line]) -> Bool {
+  every setup in marks.made { not is_rekeyed(setup, marks, offered, lines) }
 }
 
 // ## Marking

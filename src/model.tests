@@ -199,6 +199,20 @@ pub fn Job.owed_with(self, lines: [Line]) -> Int {
   lines.sum(line => line.cents) + @unused_with(lines).sum(setup => setup.cents)
 }
 
+// The keys of the made setups that these lines, from this offer, may charge for again.
+pub fn Job.rekeyed_by(self, offered: Offer, lines: [Line]) -> List<Text> {
+  var found = List<Text>()
+  for gone in @made.filter(setup => not offered.setups.any(each => each.key == setup.key)) {
+    for setup in offered.setups {
+      is_charged = not lines_from(lines, :setup, setup.key).is_empty()
+      is_made = @made.any(each => each.key == setup.key)
+      if is_charged and not is_made and setup.name == gone.name { found.push(gone.key) }
+    }
+  }
+
+  found
+}
+
 pub fn Job.started_work(self, lines: [Line]) -> List<Text> {
   lines
     .filter(line => @started.has(line.piece) and line.kind != :setup)
