@@ -37,7 +37,7 @@ Rules 1 to 4 and 8 are about each open version of a job.
 - A canceled job is never reopened, and a reorder takes a new estimate.
 - A change that alters nothing still adds a version, whose difference is 0.
 - A made setup that a piece needs is charged at the price in that version's revision. Only an unused one is charged at its marked cost.
-- Across revisions, the same key means the same setup or piece. If a made setup's key has gone, or now names another kind of record, the setup is unused.
+- Across revisions, the same key means the same setup or piece. If a made setup's key has gone, or now names another kind of record, the setup is unused, unless the change gets `setup_rekeyed`. That compares names byte for byte, goes by the name on the mark, and names the first such setup in order of key.
 - A started piece's lines may change their order and their links. Its setup portions may change, come or go.
 - Any estimator or manager may take back any mark, whoever made it. Only what the latest version charges is refunded. A free unused setup's mark goes with no refund, so that version still lists it, and the next doesn't.
 - A piece or a setup whose mark was taken back counts as never started or made, and no record of the mark is kept. If a setup is marked again, it takes its name and cost from the latest version.

@@ -11,7 +11,7 @@ import ./errors
 import ./estimates { Estimate, Revision }
 import ./jobs { Heading, Version, VersionView }
 import ./marks
-import ./offer { RecordKey }
+import ./offer { RecordKey, Setup }
 import ./ordering
 import ./planning { Line }
 import ./progress
@@ -32,7 +32,8 @@ fn preview(user: MaybeStaff<Login>, edit tx: Tx, id: Int, proposal: Proposal) ->
   latest = jobs.version_seen(edit tx, reach, id, proposal.version)
   estimate = row.required(tx.find<Estimate>(reach.estimates(), latest.estimate_id))
   revision = usable_revision(edit tx, reach, estimate, latest, proposal.revision)
-  next_bill(edit tx, reach, latest, ordering.plan(revision, proposal.picks))
+  lines = ordering.plan(revision, proposal.picks)
+  next_bill(edit tx, reach, latest, revision.offer.value.setups, lines)
 }
 
 spec fn follows(heading: Heading, latest: Version, seen: Int) -> Bool {
@@ -52,7 +53,7 @@ fn change_job(customer: Customer, edit tx: Tx, id: Int, change: Change) -> Kept 
   claim before jobs.add_version(_, _, heading, bill) {
     bill.owed_cents == change.owed_cents
       and heading.status == :open
-      and any next_bill(_, _, latest, _) returned billed {
+      and any next_bill(_, _, latest, _, _) returned billed {
         billed == bill
           and follows(heading, latest, change.version)
           and jobs.find_latest(id: id) returned some(latest)
@@ -95,7 +96,8 @@ fn change_job(customer: Customer, edit tx: Tx, id: Int, change: Change) -> Kept 
   estimate = jobs.lock(edit tx, reach, buyer.estimates_to_lock(), id)
   latest = jobs.version_seen(edit tx, reach, id, change.version)
   revision = usable_revision(edit tx, reach, estimate, latest, change.revision)
-  bill = next_bill(edit tx, reach, latest, ordering.plan(revision, change.picks))
+  lines = ordering.plan(revision, change.picks)
+  bill = next_bill(edit tx, reach, latest, revision.offer.value.setups, lines)
   heading = Heading { ..latest.next_heading(), revision: change.revision, title: revision.title }
 
   add_if_agreed(edit tx, buyer, heading, bill, change.owed_cents)
@@ -109,7 +111,7 @@ fn cancel_job(customer: Customer, edit tx: Tx, id: Int, cancellation: Cancellati
     bill.owed_cents == cancellation.owed_cents
       and bill.lines.is_empty()
       and heading.status == :canceled
-      and any next_bill(_, _, latest, _) returned billed {
+      and any next_bill(_, _, latest, _, _) returned billed {
         billed == bill
           and follows(heading, latest, cancellation.version)
           and jobs.find_latest(id: id) returned some(latest)
@@ -120,7 +122,7 @@ fn cancel_job(customer: Customer, edit tx: Tx, id: Int, cancellation: Cancellati
   reach = customer.reach()
   _ = jobs.lock(edit tx, reach, buyer.estimates_to_lock(), id)
   latest = jobs.version_seen(edit tx, reach, id, cancellation.version)
-  bill = next_bill(edit tx, reach, latest, [])
+  bill = next_bill(edit tx, reach, latest, [], [])
   heading = Heading { ..latest.next_heading(), status: :canceled }
   add_if_agreed(edit tx, buyer, heading, bill, cancellation.owed_cents)
 }
@@ -140,8 +142,15 @@ fn usable_revision(
   row.required(estimates.find_revision(edit tx, reach, estimate.id, number))
 }
 
-// Returns what the job would owe if its next version had these lines.
-fn next_bill(edit tx: Tx, reach: Reach, latest: Version, take lines: List<Line>) -> Bill {
+// Returns what the job would owe if its next version had these lines, from a revision that offers
+// these setups.
+fn next_bill(
+  edit tx: Tx,
+  reach: Reach,
+  latest: Version,
+  offered: [Setup],
+  take lines: List<Line>,
+) -> Bill {
   claim if succeeds { result.lines == old lines }
   claim if succeeds {
     latest.owed_cents + result.difference_cents == result.owed_cents
@@ -161,6 +170,7 @@ fn next_bill(edit tx: Tx, reach: Reach, latest: Version, take lines: List<Line>)
   marked = progress.find_marks(edit tx, reach, latest.id)
   before = jobs.find_lines(edit tx, reach, latest)
   if marked.altered_piece(before, lines) is some(piece) { fail errors.piece_started(piece) }
+  if marked.rekeyed_setup(offered, lines) is some(setup) { fail errors.setup_rekeyed(setup) }
   billing.bill(lines, marked.made, latest.owed_cents)
 }
 

@@ -62,6 +62,14 @@ pub fn piece_started(key: Str) -> Error {
   )
 }
 
+pub fn setup_rekeyed(key: Str) -> Error {
+  error.with_sentence(
+    error.conflict(code: "setup_rekeyed"),
+    `The setup {key} has been made, and this revision would charge for its name under another key.`,
+    [("key", copy key)],
+  )
+}
+
 pub fn amount_differs(owed_cents: Int) -> Error {
   error.conflict("The amount owed would be {owed_cents} cents.", code: "amount_differs")
 }

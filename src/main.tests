@@ -1028,6 +1028,18 @@ test "a made die isn't charged again under a new key, unless it has a new name t
   })
 }
 
+test "a new key is refused after a started piece, and doesn't stop a cancellation" {
+  with_server(() => {
+    ann = ann_with_job()
+    expect mark(admin(), "folder", "die").status() == 200
+    expect revise(1, 1, rekeyed_die).status() == 200
+    expect code_of(change(ann, plain_kit, 0, revision: 2)) == "409 piece_started"
+    expect code_of(change(ann, foil_kit, 0, revision: 2)) == "409 setup_rekeyed"
+    expect unmark(admin(), started: "folder").status() == 200
+    expect cancel(ann, 10_000).status() == 201
+  })
+}
+
 test "two setups may have one name, until the made one's key goes" {
   with_server(() => {
     ann = ann_with_job()

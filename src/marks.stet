@@ -127,6 +127,25 @@ fn problems_with(keys: [RecordKey], reason: Literal) -> List<Problem> {
   keys.map(key => Problem { field: key, reason: "{reason}" })
 }
 
+// ## Made setups
+
+// Returns a made setup that these lines may charge for again, if there is one. `offered` are all
+// the setups of their revision. Only its name says whether a new key is a new setup.
+pub fn Marks.rekeyed_setup(self, offered: [Setup], lines: [Line]) -> RecordKey? {
+  claim (result is none) == rekeys_nothing(self, offered, lines)
+  claim if result is some(key) {
+    any setup in @made { setup.key == key and is_rekeyed(setup, self, offered, lines) }
+  }
+
+  offered_keys = Set.of(offered.map(setup => setup.key))
+  made_keys = Set.of(@made.map(setup => setup.key))
+  unmade = lines.filter(line => line.kind == :setup and not made_keys.has(line.source))
+  unmade_names = Set.of(unmade.map(line => line.name))
+  rekeyed =
+    try @made.first_where(setup => not offered_keys.has(setup.key) and unmade_names.has(setup.name))
+  rekeyed.key
+}
+
 // ## Started pieces
 
 // Returns a started piece whose work isn't the same in two versions' lines, if there is one.

@@ -37,6 +37,22 @@ test "a started piece's portions, links and order may change" {
   expect altered_by(revised) == "none"
 }
 
+// Which of these made setups, if any, the foil kit would pay for again in this revision.
+fn rekeyed_by(revised: Offer, made: [(RecordKey, Text)]) -> Text {
+  marks = Marks { started: [], made: made.map(((key, name)) => MadeSetup { key, name, cents: 1 }) }
+  marks.rekeyed_setup(revised.setups, planned(foil_kit, revised)) else "none"
+}
+
+test "a made setup is rekeyed if its key is no setup's, and an unmade one has exactly its name" {
+  expect rekeyed_by(folders(), [("old", "Cutting die")]) == "old"
+  expect rekeyed_by(folders(), [("print", "Cutting die")]) == "print"
+  expect rekeyed_by(folders(), [("a", "Other"), ("b", "Ink match"), ("c", "Cutting die")]) == "b"
+
+  expect rekeyed_by(folders(), [("old", each("cutting die", "Cutting die ", "Die cut"))]) == "none"
+  expect rekeyed_by(folders(), [("ink", "Cutting die")]) == "none"
+  expect rekeyed_by(folders(), [("die", "Other"), ("old", "Cutting die")]) == "none"
+}
+
 // The keys that can't be taken back from a job whose folder is started and whose die is made.
 fn refused_among(started: [RecordKey], made: [RecordKey]) -> Text {
   marks = Marks { started: ["folder"], made: [MadeSetup { key: "die", name: "Die", cents: 900 }] }

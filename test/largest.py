@@ -63,10 +63,11 @@ def piece_key(number):
 
 
 def setup(number):
+    """Each hundred has its own name, or a job couldn't move from one hundred to the next."""
     needed_by = [piece_key(at) for at in range(100)] + [f"o{at}-0" for at in range(100)]
     return {
         "key": f"s{number:063}",
-        "name": "\N{PRINTER}" * 200,
+        "name": chr(ord("\N{PRINTER}") + number // 100) * 200,
         "cents": MOST_CENTS - 1,
         "split": "by_quantity",
         "needed_by": needed_by,
@@ -114,8 +115,13 @@ def check_changes(ann, job, order, total, offer):
         assert sorted(status for status, _ in replies) == [201, 409, 409]
 
     others = {**offer, "setups": [setup(100 + at) for at in range(100)]}
-    call(ADMIN, "PUT", "/estimates/1", {"revision": 2, "title": "Others", "offer": others})
-    proposal = {**order, "version": 2, "revision": 3}
+    rekeyed = {**offer, "setups": [{**each, "name": setup(0)["name"]} for each in others["setups"]]}
+    call(ADMIN, "PUT", "/estimates/1", {"revision": 2, "title": "Rekeyed", "offer": rekeyed})
+    status, body = send(ann, "POST", f"{job}/changes", {**change, "version": 2, "revision": 3})
+    assert (status, body["code"]) == (409, "setup_rekeyed")
+
+    call(ADMIN, "PUT", "/estimates/1", {"revision": 3, "title": "Others", "offer": others})
+    proposal = {**order, "version": 2, "revision": 4}
     owed = total + 100 * (MOST_CENTS - 1)
     assert call(ann, "POST", f"{job}/preview", proposal)["owed_cents"] == owed
 
