@@ -1548,6 +1548,47 @@ test "a job that was canceled when that was final is refunded" {
   })
 }
 
+// ## Retrying a refusal
+
+fn keyed(client: TestClient, key: Str) -> TestClient { client.with_header("idempotency-key", key) }
+
+fn is_same(retried: Reply, first: Reply) -> Bool {
+  retried.status() == first.status() and retried.body == first.body
+}
+
+test "the retry of a refused request doesn't take back a mark that was made since" {
+  with_server(() => {
+    ann = ann_with_job()
+    (_, eve) = join("eve", :estimator)
+    first = unmark(keyed(eve, "b"), started: "folder")
+    expect code_of(first) == "422 invalid_progress"
+    expect first.json_at("problems") == `[{"field":"folder","reason":"isn't marked as started"}]`
+
+    expect mark(join("max", :manager).1, started: "folder").status() == 200
+    expect is_same(unmark(keyed(eve, "b"), started: "folder"), first)
+    expect marks_in(ann.get("/jobs/1")) == "folder"
+    expect unmark(keyed(eve, "new"), started: "folder").status() == 200
+  })
+}
+
+test "the retry of a refused cancellation or change is refused, though a new one would pass" {
+  with_server(() => {
+    ann = ann_with_job()
+    expect mark(admin(), started: "folder").status() == 200
+    canceling = cancel(keyed(ann, "c"), 0)
+    expect code_of(canceling) == "409 piece_started"
+    expect unmark(admin(), started: "folder").status() == 200
+    expect is_same(cancel(keyed(ann, "c"), 0), canceling)
+    expect version_in(ann.get("/jobs/1")) == as_ordered
+
+    changing = change(keyed(ann, "d"), plain_kit, 69_500)
+    expect code_of(changing) == "409 amount_differs" and changing.text_at("error").contains("62000")
+    expect mark(admin(), made: "block").status() == 200
+    expect is_same(change(keyed(ann, "d"), plain_kit, 69_500), changing)
+    expect change(keyed(ann, "new"), plain_kit, 69_500).status() == 201
+  })
+}
+
 // ## Drawn offers
 
 test "drawn offers are ordered, traced and counted as they are by the model" (seed: Int) {
