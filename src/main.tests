@@ -1589,6 +1589,52 @@ test "the retry of a refused cancellation or change is refused, though a new one
   })
 }
 
+data Post { route: Int, key: Text, version: Int, keys: Text, owed: Int }
+
+// It's for about the latest version, and may share its idempotency key with another.
+fn drawn_post(edit rng: random.Rng, latest: Int) -> Post {
+  route = [0, 0, 0, 1, 2, 2, 2, 3, 3, 3][rng.below(10)]
+  Post {
+    route,
+    key: "key-{rng.below(30)}",
+    version: latest + rng.below(4) / 3,
+    keys: if route == 0 {
+      [plain_kit, foil_kit][rng.below(2)]
+    } else {
+      ["folder", "block"][rng.below(2)]
+    },
+    owed: if route == 0 { [62_000, 69_500, 76_500][rng.below(3)] } else { 7500 * rng.below(2) },
+  }
+}
+
+fn Post.send(self, ann: TestClient) -> Reply {
+  (started, made): (Str, Str) = if @keys == "folder" { (@keys, "") } else { ("", @keys) }
+  match @route {
+    0 => change(keyed(ann, @key), @keys, @owed, @version)
+    1 => cancel(keyed(ann, @key), @owed, @version)
+    2 => mark(keyed(admin(), @key), started, made, @version)
+    else => unmark(keyed(admin(), @key), started, made, @version)
+  }
+}
+
+test "whatever has happened since, retrying a post to a job gets its first reply and changes nothing" (
+  seed: Int,
+) {
+  set_time_limit(2m)
+  with_server(() => {
+    ann = ann_with_job()
+    var rng = random.new(seed), sent = List<(Post, Reply)>()
+    for _ in 0..16 {
+      post = drawn_post(edit rng, ann.get("/jobs/1").int_at("version"))
+      sent.push((post, post.send(ann)))
+
+      before = ann.get("/jobs/1").body
+      for (earlier, first) in sent { expect is_same(earlier.send(ann), first) }
+      expect ann.get("/jobs/1").body == before
+    }
+  })
+}
+
 // ## Drawn offers
 
 test "drawn offers are ordered, traced and counted as they are by the model" (seed: Int) {
