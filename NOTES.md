@@ -1,7 +1,7 @@
 # Notes
 
 ## Open questions
-None.
+- **Should a 404 be kept for a retry, as a 409 or a 422 is?** Today it isn't. So if staff mark a job that doesn't exist yet, and an order then gets that id, their retry marks that job.
 
 ## What must always hold
 Rules 1 to 4 and 8 are about each open version of a job.
@@ -22,6 +22,7 @@ Rules 1 to 4 and 8 are about each open version of a job.
 14. Only staff can take a mark back.
 15. A request takes back all of the marks that it names or none, and never another mark, on this job or any other.
 16. A refund alters no line and no saved version, and never reopens my job. It's the only version that can follow a cancellation, and the only one that I don't have to agree to.
+17. Retrying a post to a job within 24 hours never changes what came of it.
 
 ## Other rules
 - A line's price is rounded to the nearest cent, and a half rounds up. There's one currency, and no tax or discount.
@@ -41,7 +42,7 @@ Rules 1 to 4 and 8 are about each open version of a job.
 - A started piece's lines may change their order and their links. Its setup portions may change, come or go.
 - Any estimator or manager may take back any mark, whoever made it. Only what the latest version charges is refunded. A free unused setup's mark goes with no refund, so that version still lists it, and the next doesn't.
 - A piece or a setup whose mark was taken back counts as never started or made, and no record of the mark is kept. If a setup is marked again, it takes its name and cost from the latest version.
-- A retry with the same idempotency key gets the first reply and changes nothing, so a retry of marking or of taking back shows the marks as they were then. If a job's marks came to over 1 MiB, that retry gets 409 `already_done` instead.
+- A retry of marking or of taking back shows the marks as they were then.
 - Keys are sorted by their bytes, so `-` comes before the digits, and `_` between those and the letters.
 - Ids count up across all customers, so the gaps in one customer's ids show roughly how many estimates and jobs the others have.
 - One account's writes take turns, apart from the admin's. A read that's under way when its token is replaced still gets its reply.

@@ -156,9 +156,11 @@ pub fn Customer.reach(self) -> Reach { own_reach(@caller) }
 
 pub fn Manager.reach(self) -> Reach { staff_reach(@staff) }
 
+pub fn Buyer.reach(self) -> Reach { @customer.reach() }
+
 pub fn Author.reach(self) -> Reach { staff_reach(@staff) }
 
-fn staff_reach(staff: Staff<Login>) -> Reach {
+pub fn staff_reach(staff: Staff<Login>) -> Reach {
   estimates = Estimates.whole().for_staff(staff)
   Reach { rows: estimates.read_only(), parents: estimates.as_parents() }
 }
@@ -237,7 +239,7 @@ fn version_tables(within: Reach) -> VersionTables {
   }
 }
 
-pub fn Buyer.versions_to_add(self) -> VersionTables { version_tables(@customer.reach()) }
+pub fn Buyer.versions_to_add(self) -> VersionTables { version_tables(@reach()) }
 
 pub fn Author.refunds_to_add(self) -> VersionTables { version_tables(@reach()) }
 

@@ -15,12 +15,13 @@ import ./offer { RecordKey, Setup }
 import ./ordering
 import ./planning { Line }
 import ./progress
+import ./retries { Kept, Outcome }
 
 pub fn add_routes(edit router: http.Router<Login>) {
   router.with(http.Options { max_body: 256 << 10, cpu: 2s }, group => {
     group.query("POST /jobs/:id/preview", preview)
-    group.change_then("POST /jobs/:id/changes", change_job, show_added)
-    group.change_then("POST /jobs/:id/cancel", cancel_job, show_added)
+    group.change_then("POST /jobs/:id/changes", post_change, show_added)
+    group.change_then("POST /jobs/:id/cancel", post_cancellation, show_added)
   })
 }
 
@@ -45,7 +46,12 @@ spec fn follows(heading: Heading, latest: Version, seen: Int) -> Bool {
 
 data Change is Json { version: Int, revision: Int, picks: List<RecordKey>, owed_cents: Int }
 
-fn change_job(customer: Customer, edit tx: Tx, id: Int, change: Change) -> Kept {
+fn post_change(customer: Customer, edit tx: Tx, id: Int, change: Change) -> Kept<Added> {
+  buyer = Buyer(edit tx, customer)
+  retries.keep(edit tx, nested => change_job(buyer, edit nested, id, change))
+}
+
+fn change_job(buyer: Buyer, edit tx: Tx, id: Int, change: Change) -> Added {
   // The job is read once it's locked, so no mark, change or edit comes in between.
   claim before jobs.find_latest(_, _, job_id) { job_id == id and jobs.lock(id: id) returned _ }
 
@@ -91,8 +97,7 @@ fn change_job(customer: Customer, edit tx: Tx, id: Int, change: Change) -> Kept 
     }
   }
 
-  buyer = Buyer(edit tx, customer)
-  reach = customer.reach()
+  reach = buyer.reach()
   estimate = jobs.lock(edit tx, reach, buyer.estimates_to_lock(), id)
   latest = jobs.version_seen(edit tx, reach, id, change.version)
   revision = usable_revision(edit tx, reach, estimate, latest, change.revision)
@@ -105,7 +110,17 @@ fn change_job(customer: Customer, edit tx: Tx, id: Int, change: Change) -> Kept 
 
 data Cancellation is Json { version: Int, owed_cents: Int }
 
-fn cancel_job(customer: Customer, edit tx: Tx, id: Int, cancellation: Cancellation) -> Kept {
+fn post_cancellation(
+  customer: Customer,
+  edit tx: Tx,
+  id: Int,
+  cancellation: Cancellation,
+) -> Kept<Added> {
+  buyer = Buyer(edit tx, customer)
+  retries.keep(edit tx, nested => cancel_job(buyer, edit nested, id, cancellation))
+}
+
+fn cancel_job(buyer: Buyer, edit tx: Tx, id: Int, cancellation: Cancellation) -> Added {
   claim before jobs.find_latest(_, _, job_id) { job_id == id and jobs.lock(id: id) returned _ }
   claim before jobs.add_version(_, _, heading, bill) {
     bill.owed_cents == cancellation.owed_cents
@@ -118,8 +133,7 @@ fn cancel_job(customer: Customer, edit tx: Tx, id: Int, cancellation: Cancellati
       }
   }
 
-  buyer = Buyer(edit tx, customer)
-  reach = customer.reach()
+  reach = buyer.reach()
   _ = jobs.lock(edit tx, reach, buyer.estimates_to_lock(), id)
   latest = jobs.version_seen(edit tx, reach, id, cancellation.version)
   bill = next_bill(edit tx, reach, latest, [], [])
@@ -177,16 +191,17 @@ fn next_bill(
 // A version can be too large to keep as the reply to a retry. It never changes, so this is kept,
 // and the reply is made again from it.
 data Added is Json { id: Int, version: Int }
-type Kept = http.Noted<db.NoNote, Added>
 
-fn add_if_agreed(edit tx: Tx, buyer: Buyer, heading: Heading, bill: Bill, agreed: Int) -> Kept {
+fn add_if_agreed(edit tx: Tx, buyer: Buyer, heading: Heading, bill: Bill, agreed: Int) -> Added {
   if agreed != bill.owed_cents { fail errors.amount_differs(bill.owed_cents) }
   jobs.add_version(edit tx, buyer.versions_to_add(), heading, bill)
-  http.Noted { note: (), reply: Added { id: heading.id, version: heading.version } }
+  Added { id: heading.id, version: heading.version }
 }
 
-fn show_added(customer: Customer, edit tx: Tx, added: Added) -> Created<VersionView>? {
+fn show_added(customer: Customer, edit tx: Tx, outcome: Outcome<Added>) -> http.Response? {
   reach = customer.reach()
-  version = row.required(jobs.find_version(edit tx, reach, added.id, added.version))
-  Created(jobs.with_lines(edit tx, reach, version))
+  outcome.respond(added => {
+    version = row.required(jobs.find_version(edit tx, reach, added.id, added.version))
+    http.json(201, json.encode(jobs.with_lines(edit tx, reach, version)))
+  })
 }

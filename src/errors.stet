@@ -89,17 +89,21 @@ fn message_for(failure: Error) -> Text {
 }
 
 // This is the library's usual reply, with any sentence, and a list of what's wrong with the input.
-pub fn respond(request: http.Request, failure: Error) -> http.Response {
+pub fn body(failure: Error) -> Text {
   problems =
     failure.problems().map(each => ProblemView { field: each.field, reason: "{each.reason}" })
-  if problems.is_empty() and failure.sentence() is none {
-    return http.json_errors(request, failure)
-  }
-
   code: Text? = if failure.code.is_empty() { none } else { failure.code }
-  http.json(failure.status, json.encode(ErrorView {
+  json.encode(ErrorView {
     error: message_for(failure),
     code,
     problems: if problems.is_empty() { none } else { problems },
-  }))
+  })
+}
+
+pub fn respond(request: http.Request, failure: Error) -> http.Response {
+  if failure.problems().is_empty() and failure.sentence() is none {
+    return http.json_errors(request, failure)
+  }
+
+  http.json(failure.status, body(failure))
 }

@@ -1589,6 +1589,73 @@ test "the retry of a refused cancellation or change is refused, though a new one
   })
 }
 
+test "a refusal uses up its key for 24 hours, and is then judged afresh" {
+  with_server(() => {
+    _ = ann_with_job()
+    retrying = keyed(admin(), "b")
+    first = unmark(retrying, started: "folder")
+    expect code_of(mark(retrying, started: "folder")) == "409 key_reused"
+    expect mark(admin(), started: "folder").status() == 200
+
+    scenarios.move_clock(23h + 59m)
+    expect code_of(first) == "422 invalid_progress" and is_same(unmark(retrying, "folder"), first)
+    scenarios.move_clock(2m)
+    expect marks_in(unmark(retrying, started: "folder")) == ""
+  })
+}
+
+test "a request that's sent several times as a mark is made has one outcome" {
+  with_server(() => {
+    ann = ann_with_job()
+    (_, eve) = join("eve", :estimator)
+    delay = each(0..12) * 10ms
+    replies = tasks.map_index(6, i => {
+      wait(if i == 5 { delay } else { i * 4ms })
+      if i == 5 { mark(admin(), "folder") } else { unmark(keyed(eve, "b"), "folder") }
+    })
+
+    expect replies[5].status() == 200 and replies[..5].all(reply => is_same(reply, replies[0]))
+    if replies[0].status() == 200 {
+      expect marks_in(ann.get("/jobs/1")) == ""
+    } else {
+      expect code_of(replies[0]) == "422 invalid_progress"
+      expect marks_in(ann.get("/jobs/1")) == "folder"
+    }
+  })
+}
+
+test "whatever fails, a refusal that was sent is kept" {
+  set_time_limit(5m)
+  with_server(() => {
+    ann = ann_with_job()
+    first = simulate(() => unmark(keyed(admin(), "b"), started: "folder"))
+    expect mark(admin(), started: "folder").status() == 200
+    retried = unmark(keyed(admin(), "b"), started: "folder")
+    if first.end is :status(422) { expect is_same(retried, first) }
+    if retried.status() == 200 {
+      expect marks_in(ann.get("/jobs/1")) == ""
+    } else {
+      expect code_of(retried) == "422 invalid_progress" and marks_in(ann.get("/jobs/1")) == "folder"
+    }
+  })
+}
+
+test "any other refused write is judged afresh, and issuing a token ignores the key" {
+  with_server(() => {
+    ann = keyed(ann_with_estimate(), "order")
+    marking = keyed(admin(), "mark")
+    expect mark(marking, started: "folder").status() == 404
+    expect code_of(order(ann, foil_kit, revision: 2)) == "409 stale_revision"
+    expect revise(1, 1, dearer_die).status() == 200
+    expect order(ann, foil_kit, revision: 2).status() == 201
+    expect marks_in(mark(marking, started: "folder")) == "folder"
+
+    issue = keyed(admin(), "token")
+    tokens = List.filled_by(2, _ => issue.post("/accounts/2/token", "").text_at("token"))
+    expect tokens.map(token => scene.with_token("ann", token).get("/jobs").status()) == [401, 200]
+  })
+}
+
 data Post { route: Int, key: Text, version: Int, keys: Text, owed: Int }
 
 // It's for about the latest version, and may share its idempotency key with another.

@@ -1,7 +1,6 @@
 // Which of a job's pieces the shop has started, and which of its setups it has made.
 import error { Problem }
 import json { Json }
-import server/row_ids
 import ./billing { MadeSetup }
 import ./offer { RecordKey, Setup }
 import ./planning { Line, LineKind, has_line }
@@ -9,12 +8,6 @@ import ./setups
 
 pub data Marks { started: List<RecordKey>, made: List<MadeSetup> }
 pub Marks is Json
-
-// A retry gets its first reply, even if that shows a mark which has since been taken back.
-pub Marks is row_ids.Searchable {
-  skip started
-  skip made
-}
 
 pub data InvalidProgress { problems: List<Problem> }
 

@@ -1,5 +1,6 @@
 // Staff mark a job's progress, and take back their mistakes. A mark belongs to the job and not to a
 // version, but taking one back refunds whatever was being charged because of it.
+import format
 import json { Json }
 import sql { Row }
 import server/db { Tx }
@@ -11,11 +12,12 @@ import ./errors
 import ./jobs
 import ./marks { Marks }
 import ./offer { RecordKey }
+import ./retries { Kept, Outcome }
 
 pub fn add_routes(edit router: http.Router<Login>) {
   router.with(http.Options { max_body: 256 << 10, cpu: 2s }, group => {
-    group.change("POST /jobs/:id/progress", mark_progress)
-    group.change("POST /jobs/:id/unmark", unmark)
+    group.change_then("POST /jobs/:id/progress", post_marks, show_marks)
+    group.change_then("POST /jobs/:id/unmark", post_unmarking, show_marks)
   })
 }
 
@@ -29,7 +31,30 @@ pub fn find_marks(edit tx: Tx, reach: Reach, id: Int) -> Marks {
 data Progress is Json { version: Int, started: List<RecordKey> = [], made: List<RecordKey> = [] }
 data StartedPiece is Row { key: RecordKey }
 
-fn mark_progress(staff: Staff<Login>, edit tx: Tx, id: Int, progress: Progress) -> Marks {
+// A retry shows the marks as they were, unless that's more than the library keeps, which is 1 MiB.
+// Then none are kept, and each reply reads those of the job `too_large_in`.
+data KeptMarks is Json { marks: format.Flat<Marks>, too_large_in: Int? = none }
+
+const max_kept_bytes = 1_000_000
+
+fn to_keep(id: Int, take marked: Marks) -> KeptMarks {
+  if json.encode(marked).size <= max_kept_bytes { return KeptMarks { marks: format.Flat(marked) } }
+  KeptMarks { marks: format.Flat(Marks { started: [], made: [] }), too_large_in: id }
+}
+
+fn show_marks(staff: Staff<Login>, edit tx: Tx, outcome: Outcome<KeptMarks>) -> http.Response? {
+  outcome.respond(kept => {
+    id = kept.too_large_in else return http.json(200, json.encode(kept.marks.value))
+    http.json(200, json.encode(find_marks(edit tx, access.staff_reach(staff), id)))
+  })
+}
+
+fn post_marks(staff: Staff<Login>, edit tx: Tx, id: Int, progress: Progress) -> Kept<KeptMarks> {
+  author = Author(edit tx, staff)
+  retries.keep(edit tx, nested => to_keep(id, mark_progress(author, edit nested, id, progress)))
+}
+
+fn mark_progress(author: Author, edit tx: Tx, id: Int, progress: Progress) -> Marks {
   // Marks take the lock that a change does, and are for the open version that the caller saw.
   claim before jobs.find_latest(_, _, job_id) { job_id == id and jobs.lock(id: id) returned _ }
   claim before Tx.insert_all(_, _, _, _) {
@@ -38,7 +63,6 @@ fn mark_progress(staff: Staff<Login>, edit tx: Tx, id: Int, progress: Progress) 
     }
   }
 
-  author = Author(edit tx, staff)
   reach = author.reach()
   _ = jobs.lock(edit tx, reach, author.estimates_to_edit(), id)
   latest = jobs.version_seen(edit tx, reach, id, progress.version)
@@ -54,7 +78,17 @@ fn mark_progress(staff: Staff<Login>, edit tx: Tx, id: Int, progress: Progress) 
   find_marks(edit tx, reach, id)
 }
 
-fn unmark(staff: Staff<Login>, edit tx: Tx, id: Int, mistaken: Progress) -> Marks {
+fn post_unmarking(
+  staff: Staff<Login>,
+  edit tx: Tx,
+  id: Int,
+  mistaken: Progress,
+) -> Kept<KeptMarks> {
+  author = Author(edit tx, staff)
+  retries.keep(edit tx, nested => to_keep(id, unmark(author, edit nested, id, mistaken)))
+}
+
+fn unmark(author: Author, edit tx: Tx, id: Int, mistaken: Progress) -> Marks {
   // The job and its marks are read once it's locked.
   claim before jobs.find_latest(_, _, job_id) { job_id == id and jobs.lock(id: id) returned _ }
   claim before find_marks(_, _, job_id) { job_id == id and jobs.lock(id: id) returned _ }
@@ -91,7 +125,6 @@ fn unmark(staff: Staff<Login>, edit tx: Tx, id: Int, mistaken: Progress) -> Mark
       }
   }
 
-  author = Author(edit tx, staff)
   reach = author.reach()
   _ = jobs.lock(edit tx, reach, author.estimates_to_edit(), id)
   latest = jobs.any_version_seen(edit tx, reach, id, mistaken.version)

@@ -99,6 +99,7 @@ def check_most_records():
     assert len(call(ADMIN, "GET", f"/reports/rejections?after={page['next']}")["items"]) == 100
     check_changes(ann, f"/jobs/{job_id}", order, total, offer)
     check_cancellation(ann, customer_id, order, offer)
+    check_most_marks(ann, customer_id)
 
 
 def check_changes(ann, job, order, total, offer):
@@ -141,8 +142,9 @@ def check_changes(ann, job, order, total, offer):
 def check_unmarking(job, marks, needed, latest):
     """Takes back 300 marks. The setups in `marks` are unused, so they're refunded."""
     call(ADMIN, "POST", f"{job}/progress", {"version": 3, "made": needed})
-    status, body = send(ADMIN, "POST", f"{job}/unmark", {"version": 3, "made": UNKNOWN_KEYS})
-    assert status == 422 and len(body["problems"]) == 100
+    unknown = {"version": 3, "made": UNKNOWN_KEYS}
+    first, retried = (send(ADMIN, "POST", f"{job}/unmark", unknown, "unknown") for _ in range(2))
+    assert first == retried and first[0] == 422 and len(first[1]["problems"]) == 100
 
     # The repeats fill the request.
     mistaken = {"version": 3, "started": marks["started"] * 19, "made": needed * 20}
@@ -166,6 +168,32 @@ def check_cancellation(ann, customer_id, order, offer):
     assert last["lines"] == [] and [each["key"] for each in last["unused_setups"]] == made
     call(ADMIN, "POST", f"{job}/unmark", {"version": 2, "made": made})
     assert call(ann, "GET", job)["difference_cents"] == -last["owed_cents"]
+
+
+def check_most_marks(ann, customer_id):
+    """Makes each revision's setups, until the marks are too large to be kept for a retry."""
+
+    def content(hundreds):
+        run = {"key": "c", "kind": "quantity", "alternatives": [{"key": "a", "name": "a", "quantity": 1}]}
+        setups = [{**setup(hundreds * 100 + at), "needed_by": ["p"]} for at in range(100)]
+        pieces = [{"key": "p", "name": "p", "choices": [run]}]
+        return {"title": "Marks", "offer": {"pieces": pieces, "setups": setups}}
+
+    call(ADMIN, "POST", "/estimates", {"customer_id": customer_id, **content(1)})
+    job = f"/jobs/{call(ann, 'POST', '/estimates/3/job', {'revision': 1, 'picks': ['a']})['id']}"
+    for number in range(1, 14):
+        made = {"version": number, "made": [each["key"] for each in content(number)["offer"]["setups"]]}
+        first, retried = (call(ADMIN, "POST", f"{job}/progress", made, f"m{number}") for _ in range(2))
+        assert first == retried and len(first["made"]) == number * 100
+
+        call(ADMIN, "PUT", "/estimates/3", {"revision": number, **content(number + 1)})
+        change = {"version": number, "revision": number + 1, "picks": ["a"]}
+        owed = (number + 1) * 100 * (MOST_CENTS - 1)
+        call(ann, "POST", f"{job}/changes", {**change, "owed_cents": owed})
+
+    left = call(ADMIN, "POST", f"{job}/unmark", {"version": 14, "made": [setup(100)["key"]]})
+    assert left["made"] == first["made"][1:] == call(ann, "GET", job)["unused_setups"]
+    assert len(json.dumps(left, ensure_ascii=False).encode()) > 1 << 20
 
 
 def check_most_broken_links():
