@@ -164,6 +164,30 @@ test "of two edits to the same revision, one is refused" {
   })
 }
 
+// Returns the fields that a 400 names.
+fn bad_fields(reply: Reply) -> List<Text> {
+  expect reply.status() == 400
+  List.filled_by(Size(reply.int_at("problems.size")), at => reply.text_at("problems.{at}.field"))
+}
+
+test "a NUL in a name or a title is refused by its field, and nothing is saved" {
+  with_server(() => {
+    _ = ann_with_estimate()
+    offered = folders_json.replace("Gold foil", `Gold\u0000foil`)
+    for refused in [add_estimate(2, offered), revise(1, 1, offered)] {
+      expect bad_fields(refused) == ["offer.pieces[0].choices[2].alternatives[0].name"]
+    }
+
+    for refused in [add_estimate(2, title: "Press\0kit"), revise(1, 1, dearer_die, "Press\0kit")] {
+      expect bad_fields(refused) == ["title"]
+    }
+
+    expect bad_fields(admin().post("/accounts", scene.new_account("A\0nn", :customer))) == ["name"]
+    expect test_db.rows("select number from revision").size == 1
+    expect admin().get("/accounts").int_at("items.size") == 2
+  })
+}
+
 // ## Orders
 
 const plain: Str = "folder-500 matte insert-1000 square"
