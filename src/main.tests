@@ -188,6 +188,50 @@ test "a NUL in a name or a title is refused by its field, and nothing is saved" 
   })
 }
 
+// This tries each text of the body by itself, and then all of its names and titles together.
+fn expect_nul_is_like_blank(body: Str, send: fn(Str) -> Reply) {
+  parts: List<Text> = body.split('"').map(part => copy part)
+  texts = List
+    .filled_by(parts.size / 2, at => 2 * at + 1)
+    .filter(at => not parts[at + 1].starts_with(":"))
+  names = texts.filter(at => parts[at - 2] == "name" or parts[at - 2] == "title")
+  for places in texts.map(at => List.filled(1, at)) + [names] {
+    var blank = copy parts, with_nul = copy parts
+    for at in places {
+      blank[at] = ""
+      with_nul[at] += `\u0000`
+    }
+
+    fields = bad_fields(send(blank.join(`"`)))
+    expect fields.size == places.size and bad_fields(send(with_nul.join(`"`))) == fields
+  }
+}
+
+test "a NUL in any text that's sent to be saved is refused as a blank is, before any other check" {
+  with_server(() => {
+    _ = ann_with_estimate()
+    content = "\"title\": \"Kit\", \"offer\": {folders_json}"
+    for id in [2, 99] {
+      expect_nul_is_like_blank(
+        "\{\"customer_id\": {id}, {content}}",
+        body => admin().post("/estimates", body),
+      )
+    }
+
+    for (id, revision) in [(1, 1), (1, 2), (2, 1)] {
+      expect_nul_is_like_blank(
+        "\{\"revision\": {revision}, {content}}",
+        body => admin().put("/estimates/{id}", body),
+      )
+    }
+
+    expect_nul_is_like_blank(
+      scene.new_account("bo", :customer),
+      body => admin().post("/accounts", body),
+    )
+  })
+}
+
 // ## Orders
 
 const plain: Str = "folder-500 matte insert-1000 square"
