@@ -50,4 +50,5 @@ Rules 1 to 4 and 8 are about each open version of a job.
 - In the report, alternatives are the same option if they have the same kind and name, whatever the case. Quantities go by their number.
 - Skipping an optional choice rejects all its alternatives. Those of a piece that was left out count as `piece_declined`, and not as offered or rejected.
 - An offer has at most 100 pieces, 100 setups and 2,000 alternatives, in a request of 4 MiB. A piece has at most 20 choices and 50 operations, a choice 100 alternatives, `requires` 20 keys and `needed_by` 200.
+- A name or a title can't have a NUL. The 400 names each one that does, but only once every other field of the request fits its type, so a blank name is reported first.
 - An amount in an offer is 0 to 1,000,000,000 cents, a quantity 1 to 100,000,000, and a name or a title up to 200 characters. A key is 1 to 64 of a to z, 0 to 9, `-` and `_`.

@@ -23,6 +23,7 @@ data NewAccount is Json { name: Name, role: Role }
 data Added is Json, Row { id: Int }
 
 fn add_account(manager: Manager, edit tx: Tx, new: NewAccount) -> Created<Added> {
+  errors.refuse_nuls([("name", new.name)])
   editor = AccountEditor(edit tx, manager)
   Created(row.required(tx.execute_one<Added>("""
     insert into {access.accounts_to_manage(editor)} (name, role) values ({new.name}, {new.role})

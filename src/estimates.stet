@@ -45,6 +45,7 @@ data NewEstimate is Json { customer_id: Int, title: Name, offer: Offer }
 data Saved is Json, Row { id: Int, revision: Int }
 
 fn add_estimate(staff: Staff<Login>, edit tx: Tx, new: NewEstimate) -> Created<Saved> {
+  refuse_nuls(new.title, new.offer)
   author = Author(edit tx, staff)
   customer = tx.one<Int>(
     "select id from {access.accounts(staff)} where id = {new.customer_id} and role = 'customer'"
@@ -74,6 +75,7 @@ fn revise(staff: Staff<Login>, edit tx: Tx, id: Int, edited: Edit) -> Saved {
       }
   }
 
+  refuse_nuls(edited.title, edited.offer)
   author = Author(edit tx, staff)
   estimates = author.estimates_to_edit()
   estimate = error.found(tx.find_for_update<Estimate>(estimates, id))
@@ -83,6 +85,10 @@ fn revise(staff: Staff<Login>, edit tx: Tx, id: Int, edited: Edit) -> Saved {
   add_revision(author, edit tx, saved, edited.title, check_offer(edited.offer))
   tx.must_change("update {estimates} set revision = {saved.revision} where id = {id}")
   saved
+}
+
+fn refuse_nuls(title: Name, offered: Offer) {
+  errors.refuse_nuls([("title", title)] + offered.names())
 }
 
 fn check_offer(offered: Offer) -> CheckedOffer {

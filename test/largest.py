@@ -214,6 +214,15 @@ def check_most_broken_links():
     assert body["problems"][0]["field"] == "o0-0.needed_by.x"
 
 
+def check_most_nuls():
+    choices = [{"key": "c", "kind": "paper", "alternatives": [{"key": "a", "name": "\0"}] * 100}] * 14
+    pieces = [{"key": "p", "name": "p", "choices": choices}] * 100
+    estimate = {"customer_id": 2, "title": "NULs", "offer": {"pieces": pieces}}
+    status, body = send(ADMIN, "POST", "/estimates", estimate)
+    assert status == 400 and len(body["problems"]) == 100, (status, body)
+    assert body["problems"][99]["field"] == "offer.pieces[0].choices[0].alternatives[99].name"
+
+
 def wait_for_server():
     for _ in range(300):
         try:
@@ -228,6 +237,7 @@ try:
     wait_for_server()
     check_most_records()
     check_most_broken_links()
+    check_most_nuls()
 finally:
     server.terminate()
     server.wait()
