@@ -227,21 +227,23 @@ pub fn Buyer.jobs_to_add(self) -> sql.Writable<Jobs, sql.Children> {
 }
 
 // What it takes to add a version to a job.
-pub data VersionTables {
-  versions: sql.Writable<Versions, sql.Children>,
-  lines: sql.Writable<Lines, sql.Children>,
+pub type VersionTables { jobs: sql.Parents<Jobs> }
+
+pub fn VersionTables.versions(self) -> sql.Writable<Versions, sql.Children> {
+  Versions.under(@jobs).writable()
 }
 
-fn version_tables(within: Reach) -> VersionTables {
-  VersionTables {
-    versions: Versions.under(within.job_parents()).writable(),
-    lines: Lines.under(within.job_parents()).writable(),
-  }
+pub fn VersionTables.lines(self) -> sql.Writable<Lines, sql.Children> {
+  Lines.under(@jobs).writable()
 }
 
-pub fn Buyer.versions_to_add(self) -> VersionTables { version_tables(@reach()) }
+pub fn Buyer.versions_to_add(self) -> VersionTables {
+  VersionTables { jobs: @reach().job_parents() }
+}
 
-pub fn Author.refunds_to_add(self) -> VersionTables { version_tables(@reach()) }
+pub fn Author.refunds_to_add(self) -> VersionTables {
+  VersionTables { jobs: @reach().job_parents() }
+}
 
 // ## Marks
 

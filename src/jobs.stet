@@ -141,7 +141,7 @@ pub fn add_refund(edit tx: Tx, author: Author, latest: Version, made: [MadeSetup
 
 pub fn add_version(edit tx: Tx, tables: VersionTables, heading: Heading, bill: Bill) {
   tx.execute("""
-    insert into {tables.versions.under_parent(heading.id)}
+    insert into {tables.versions().under_parent(heading.id)}
       (version, status, estimate_id, revision, title, total_cents, line_count, unused_setups,
         owed_cents, difference_cents)
     values ({heading.version}, {heading.status}, {heading.estimate_id}, {heading.revision},
@@ -155,7 +155,7 @@ pub fn add_version(edit tx: Tx, tables: VersionTables, heading: Heading, bill: B
     line: bill.lines[at],
   })
 
-  _ = tx.insert_all(tables.lines.under_parent(heading.id), rows)
+  _ = tx.insert_all(tables.lines().under_parent(heading.id), rows)
 }
 
 // ## Reading

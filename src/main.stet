@@ -32,12 +32,8 @@ claim never uses access.Buyer.jobs_to_add except [jobs.add]
 
 // Likewise, two add a version that the customer agrees to, one adds marks, and one takes them back,
 // with any refund.
-claim never uses access.Buyer.versions_to_add except [
-  jobs.add,
-  changing.change_job,
-  changing.cancel_job,
-]
-
+claim never uses access.VersionTables.versions except [jobs.add_version]
+claim never uses access.VersionTables.lines except [jobs.add_version]
 claim never uses access.Author.refunds_to_add except [jobs.add_refund]
 
 claim never uses jobs.add_version except [
