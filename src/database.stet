@@ -196,7 +196,7 @@ pub Migrations is db.Schema {
         """,
     ),
 
-    // So a job's differences add up to what it owes, and nothing follows a cancellation.
+    // Later steps replace this, so that a refund can follow a cancellation.
     db_rules.on_insert(
       "version_follows_the_last",
       "job_version",
@@ -287,7 +287,7 @@ pub Migrations is db.Schema {
         """,
     ),
 
-    // A mark can be taken back, unless what the job owes depends on it.
+    // If what the job owes depends on a mark, that only goes along with a refund.
     db_rules.on_delete(
       "unused_setup_stays_made",
       "made_setup",
@@ -300,7 +300,7 @@ pub Migrations is db.Schema {
     db_rules.drop("started_piece_is_kept").ignorable(),
     db_rules.drop("made_setup_is_kept").ignorable(),
 
-    // A job's differences still add up to what it owes, but a refund may follow a cancellation.
+    // A job's differences add up to what it owes, and only a refund follows a cancellation.
     db_rules.on_insert(
       "difference_is_from_the_last",
       "job_version",

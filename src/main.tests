@@ -1724,31 +1724,41 @@ test "any other refused write is judged afresh, and issuing a token ignores the 
   })
 }
 
-data Post { route: Int, key: Text, version: Int, keys: Text, owed: Int }
+type PostKind = change | cancel | mark | unmark
+
+// A change uses `picks`, and a mark or an unmark is of either the folder or the block.
+data Post { kind: PostKind, key: Text, version: Int, picks: Text, owed: Int, is_of_folder: Bool }
 
 // It's for about the latest version, and may share its idempotency key with another.
 fn drawn_post(edit rng: random.Rng, latest: Int) -> Post {
-  route = [0, 0, 0, 1, 2, 2, 2, 3, 3, 3][rng.below(10)]
+  // Cancellations are rare, since little can follow one.
+  kind: PostKind = if rng.below(10) == 0 {
+    :cancel
+  } else {
+    [PostKind.change, :mark, :unmark][rng.below(3)]
+  }
+
   Post {
-    route,
+    kind,
     key: "key-{rng.below(30)}",
     version: latest + rng.below(4) / 3,
-    keys: if route == 0 {
-      [plain_kit, foil_kit][rng.below(2)]
+    picks: [plain_kit, foil_kit][rng.below(2)],
+    owed: if kind == :cancel {
+      7500 * rng.below(2)
     } else {
-      ["folder", "block"][rng.below(2)]
+      [62_000, 69_500, 76_500][rng.below(3)]
     },
-    owed: if route == 0 { [62_000, 69_500, 76_500][rng.below(3)] } else { 7500 * rng.below(2) },
+    is_of_folder: rng.below(2) == 0,
   }
 }
 
 fn Post.send(self, ann: TestClient) -> Reply {
-  (started, made): (Str, Str) = if @keys == "folder" { (@keys, "") } else { ("", @keys) }
-  match @route {
-    0 => change(keyed(ann, @key), @keys, @owed, @version)
-    1 => cancel(keyed(ann, @key), @owed, @version)
-    2 => mark(keyed(admin(), @key), started, made, @version)
-    else => unmark(keyed(admin(), @key), started, made, @version)
+  (started, made): (Str, Str) = if @is_of_folder { ("folder", "") } else { ("", "block") }
+  match @kind {
+    :change => change(keyed(ann, @key), @picks, @owed, @version)
+    :cancel => cancel(keyed(ann, @key), @owed, @version)
+    :mark => mark(keyed(admin(), @key), started, made, @version)
+    :unmark => unmark(keyed(admin(), @key), started, made, @version)
   }
 }
 
