@@ -13,11 +13,14 @@ import ./model
 import ./offer { Offer }
 import ./offer_check { check }
 import ./planning
-import ./samples { foil_kit, folders_json, plain_kit }
-import ./scene {
-  add_estimate, admin, cancel, change, code_of, join, mark, order_of, preview, revise, unmark,
+import ./samples {
+  bigger_kit, dearer_die, fancy_kit, foil_kit, folders_json, matte_kit, plain_kit, rekeyed_die,
 }
-import ./billing
+import ./scene {
+  add_estimate, admin, ann_with_estimate, ann_with_job, as_ordered, bill_in, cancel, change,
+  code_of, is_same, join, keyed, lines_in, mark, marks_in, order, order_of, portions_in, preview,
+  revise, tallies, unmark, version_in,
+}
 
 with scenarios
 with Keys, KeyChecks = scene.fake_keys()
@@ -131,15 +134,6 @@ test "an estimate with a mistake isn't saved, and the reply says what's wrong" {
   })
 }
 
-// Returns Ann, who has the sample as estimate 1.
-fn ann_with_estimate() -> TestClient {
-  (id, ann) = join("ann", :customer)
-  expect add_estimate(id).int_at("id") == 1
-  ann
-}
-
-const dearer_die = folders_json.replace(`"cents": 10000`, `"cents": 20000`)
-
 test "an edit adds a revision, and keeps the last" {
   with_server(() => {
     ann = ann_with_estimate()
@@ -234,21 +228,19 @@ test "a NUL in any text that's sent to be saved is refused as a blank is, before
 
 // ## Orders
 
-const plain: Str = "folder-500 matte insert-1000 square"
-const fancy: Str = "folder-500 gloss foil insert-2000 round tag-250 kraft"
-
 test "a preview prices the picks, or says what's wrong with them" {
   with_server(() => {
     ann = ann_with_estimate()
-    expect ann.post("/estimates/1/preview", order_of(plain)).int_at("total_cents") == 50_500
-    expect admin().post("/estimates/1/preview", order_of(fancy)).int_at("total_cents") == 82_500
+    expect ann.post("/estimates/1/preview", order_of(matte_kit)).int_at("total_cents") == 50_500
+    expect admin().post("/estimates/1/preview", order_of(fancy_kit)).int_at("total_cents") == 82_500
 
-    refused = ann.post("/estimates/1/preview", order_of("{plain} foil"))
+    refused = ann.post("/estimates/1/preview", order_of("{matte_kit} foil"))
     expect refused.status() == 422 and refused.text_at("code") == "invalid_picks"
     expect refused.json_at("problems")
       == `[{"field":"foil.requires.gloss","reason":"isn't picked"}]`
-    expect ann.post("/estimates/1/preview", order_of(plain, 2)).text_at("code") == "stale_revision"
-    expect join("bo", :customer).1.post("/estimates/1/preview", order_of(plain)).status() == 404
+    expect ann.post("/estimates/1/preview", order_of(matte_kit, 2)).text_at("code")
+      == "stale_revision"
+    expect join("bo", :customer).1.post("/estimates/1/preview", order_of(matte_kit)).status() == 404
   })
 }
 
@@ -260,20 +252,12 @@ test "a reply lists the first 100 problems" {
   })
 }
 
-fn order(client: TestClient, keys: Str, revision: Int = 1, id: Int = 1) -> Reply {
-  client.post("/estimates/{id}/job", order_of(keys, revision))
-}
-
-fn lines_in(reply: Reply) -> List<planning.Line> {
-  json.decode<List<planning.Line>>(reply.json_at("lines"))
-}
-
 test "an order saves the lines that were planned and previewed" {
   with_server(() => {
     ann = ann_with_estimate()
-    planned = planning.plan(check(samples.folders()), samples.picks(fancy))
-    expect lines_in(ann.post("/estimates/1/preview", order_of(fancy))) == planned
-    expect order(ann, fancy).body == `{"id":1,"total_cents":82500}`
+    planned = planning.plan(check(samples.folders()), samples.picks(fancy_kit))
+    expect lines_in(ann.post("/estimates/1/preview", order_of(fancy_kit))) == planned
+    expect order(ann, fancy_kit).body == `{"id":1,"total_cents":82500}`
 
     job = ann.get("/jobs/1")
     expect lines_in(job) == planned and job.int_at("lines.0.number") == 1
@@ -288,12 +272,12 @@ test "only its customer orders from an estimate, with valid picks, and only once
   with_server(() => {
     ann = ann_with_estimate()
     (_, bo) = join("bo", :customer)
-    expect order(bo, plain).status() == 404 and order(admin(), plain).status() == 403
-    expect order(ann, "{plain} gloss").text_at("problems.0.field") == "folder-paper"
+    expect order(bo, matte_kit).status() == 404 and order(admin(), matte_kit).status() == 403
+    expect order(ann, "{matte_kit} gloss").text_at("problems.0.field") == "folder-paper"
     expect ann.get("/jobs").int_at("items.size") == 0
 
-    expect order(ann, plain).status() == 201
-    expect order(ann, fancy).text_at("code") == "already_ordered"
+    expect order(ann, matte_kit).status() == 201
+    expect order(ann, fancy_kit).text_at("code") == "already_ordered"
     expect bo.get("/jobs/1").status() == 404 and bo.get("/jobs").int_at("items.size") == 0
   })
 }
@@ -302,8 +286,8 @@ test "an order is refused if the estimate has changed since the customer saw it"
   with_server(() => {
     ann = ann_with_estimate()
     expect revise(1, 1, dearer_die).status() == 200
-    expect order(ann, plain).text_at("code") == "stale_revision"
-    expect order(ann, plain, revision: 2).int_at("total_cents") == 60_500
+    expect order(ann, matte_kit).text_at("code") == "stale_revision"
+    expect order(ann, matte_kit, revision: 2).int_at("total_cents") == 60_500
     expect ann.get("/jobs/1").int_at("revision") == 2
   })
 }
@@ -311,11 +295,11 @@ test "an order is refused if the estimate has changed since the customer saw it"
 test "later edits never alter the job, or allow a second" {
   with_server(() => {
     ann = ann_with_estimate()
-    expect order(ann, fancy).status() == 201
+    expect order(ann, fancy_kit).status() == 201
     before = ann.get("/jobs/1").body
     expect revise(1, 1, dearer_die.replace("foil", "varnish"), "Another kit").status() == 200
     expect ann.get("/jobs/1").body == before
-    expect order(ann, plain, revision: 2).text_at("code") == "already_ordered"
+    expect order(ann, matte_kit, revision: 2).text_at("code") == "already_ordered"
   })
 }
 
@@ -324,7 +308,7 @@ test "later edits never alter the job, or allow a second" {
 test "of several orders at once, exactly one becomes the job" {
   with_server(() => {
     ann = ann_with_estimate()
-    keys = [plain, fancy, "{plain} emboss"[..]]
+    keys = [matte_kit, fancy_kit, "{matte_kit} emboss"[..]]
     statuses = tasks.map_index(3, i => order(ann, keys[i]).status())
     expect statuses.sorted() == [201, 409, 409]
 
@@ -341,7 +325,7 @@ test "an order that races an edit gets the old price or is refused" {
     delays = [10ms, each(0ms, 9ms, 10ms, 11ms, 20ms, 25ms, 30ms, 40ms, 100ms)]
     replies = tasks.map_index(2, i => {
       wait(delays[i])
-      if i == 0 { order(ann, plain) } else { revise(1, 1, dearer_die) }
+      if i == 0 { order(ann, matte_kit) } else { revise(1, 1, dearer_die) }
     })
 
     expect replies[1].status() == 200
@@ -376,7 +360,7 @@ test "a write that's on its way when its token is replaced is refused" {
     (eve, max) = (join("eve", :estimator), join("max", :manager))
     route = each(0..9)
     (id, client) = [ann, eve, eve, max, max, ann, ann, eve, eve][route]
-    if route >= 5 { expect order(ann.1, plain).status() == 201 }
+    if route >= 5 { expect order(ann.1, matte_kit).status() == 201 }
     if route == 8 { expect mark(admin(), made: "die").status() == 200 }
     slow = client.with_slow_body(1s)
     statuses = tasks.map_index(2, i => {
@@ -386,12 +370,12 @@ test "a write that's on its way when its token is replaced is refused" {
       }
 
       reply = match route {
-        0 => order(slow, plain)
+        0 => order(slow, matte_kit)
         1 => add_estimate(2, by: slow)
         2 => revise(1, 1, dearer_die, by: slow)
         3 => slow.post("/accounts", scene.new_account("friend", :manager))
         4 => slow.post("/accounts/2/token", "\{}")
-        5 => change(slow, plain, 50_500)
+        5 => change(slow, matte_kit, 50_500)
         6 => cancel(slow, 0)
         7 => mark(slow, made: "die")
         else => unmark(slow, made: "die")
@@ -408,19 +392,19 @@ test "whatever fails during an order, a retry leaves one whole job" {
   set_time_limit(5m)
   with_server(() => {
     ann = ann_with_estimate()
-    retrying = ann.with_header("idempotency-key", "order-1")
-    _ = simulate(() => order(retrying, fancy))
-    id = order(retrying, fancy).int_at("id")
+    retrying = keyed(ann, "order-1")
+    _ = simulate(() => order(retrying, fancy_kit))
+    id = order(retrying, fancy_kit).int_at("id")
     expect ann.get("/jobs").int_at("items.size") == 1
     expect lines_in(ann.get("/jobs/{id}"))
-      == planning.plan(check(samples.folders()), samples.picks(fancy))
+      == planning.plan(check(samples.folders()), samples.picks(fancy_kit))
   })
 }
 
 test "the database refuses any change to a job, or to the revision that it came from" {
   with_server(() => {
     ann = ann_with_estimate()
-    expect order(ann, plain).status() == 201
+    expect order(ann, matte_kit).status() == 201
     before = ann.get("/jobs/1").body
     expect revise(1, 1, dearer_die).status() == 200
 
@@ -452,7 +436,7 @@ test "the database refuses any change to a job, or to the revision that it came 
 
 test "the database refuses any change to the decisions that the report counts" {
   with_server(() => {
-    expect order(ann_with_estimate(), plain).status() == 201
+    expect order(ann_with_estimate(), matte_kit).status() == 201
     before = tallies("")
 
     with db.Pool = db.new_pool(), db.Db = test_db.of_scene() {
@@ -472,7 +456,7 @@ test "the database refuses to give an estimate, and so its job, to another custo
   with_server(() => {
     ann = ann_with_estimate()
     (bo_id, bo) = join("bo", :customer)
-    expect order(ann, plain).status() == 201
+    expect order(ann, matte_kit).status() == 201
 
     with db.Pool = db.new_pool(), db.Db = test_db.of_scene() {
       expect refusal("update estimate set customer_id = {bo_id}") == "estimate_keeps_its_customer"
@@ -513,7 +497,7 @@ fn copy_of_job(changes: Str) -> sql.Statement {
 
 test "the database refuses a job that its decisions don't describe" {
   with_server(() => {
-    expect order(ann_with_estimate(), plain).status() == 201
+    expect order(ann_with_estimate(), matte_kit).status() == 201
     expect add_estimate(2).int_at("id") == 2
 
     with db.Pool = db.new_pool(), db.Db = test_db.of_scene() {
@@ -543,7 +527,7 @@ test "a manager traces every line, even once its record has left the estimate" {
   with_server(() => {
     ann = ann_with_estimate()
     (_, max) = join("max", :manager)
-    expect order(ann, fancy).status() == 201
+    expect order(ann, fancy_kit).status() == 201
     expect revise(1, 1, dearer_die.replace("foil", "varnish")).status() == 200
 
     lines = lines_in(ann.get("/jobs/1"))
@@ -565,35 +549,19 @@ test "a manager traces every line, even once its record has left the estimate" {
 
 // ## Rejections
 
-// Returns each option as "name rejected/offered percent piece_declined", from pages of two.
-fn tallies(query: Str) -> List<Text> {
-  var found = List<Text>(), after = ""
-  loop {
-    page = json.parse(admin().get("/reports/rejections?limit=2&after={after}&{query}").body)
-    for item in page.at("items").items() {
-      (rejected, offered) = (item.at("rejected").int(), item.at("offered").int())
-      expect item.at("chosen").int() + rejected == offered
-      (percent, declined) = (item.at("rejected_percent").int(), item.at("piece_declined").int())
-      found.push("{item.at("name").text()} {rejected}/{offered} {percent}% {declined}")
-    }
-
-    after = page.at("next").opt_text() else return found
-  }
-}
-
 test "the report ranks options across estimates by how often they're rejected" {
   with_server(() => {
     (ann_id, ann) = join("ann", :customer)
     for _ in 0..4 { _ = add_estimate(ann_id) }
     expect tallies("").is_empty()
 
-    _ = order(ann, plain, id: 1)
-    _ = order(ann, "{plain} emboss", id: 2)
-    _ = order(ann, fancy, id: 3)
+    _ = order(ann, matte_kit, id: 1)
+    _ = order(ann, "{matte_kit} emboss", id: 2)
+    _ = order(ann, fancy_kit, id: 3)
 
     // A preview, a refused order and a later edit count for nothing.
-    expect ann.post("/estimates/4/preview", order_of(plain)).status() == 200
-    expect order(ann, "{plain} foil", id: 4).status() == 422
+    expect ann.post("/estimates/4/preview", order_of(matte_kit)).status() == 200
+    expect order(ann, "{matte_kit} foil", id: 4).status() == 422
     expect revise(1, 1, folders_json.replace("Matte cover", "Silk cover")).status() == 200
 
     // The tag's "gloss cover" is the same paper as the folder's.
@@ -610,7 +578,7 @@ test "the report ranks options across estimates by how often they're rejected" {
 
 test "an option that has only been in declined pieces hasn't been rejected" {
   with_server(() => {
-    _ = order(ann_with_estimate(), plain)
+    _ = order(ann_with_estimate(), matte_kit)
     expect tallies("kind=paper").has("Kraft 0/0 0% 1")
   })
 }
@@ -637,28 +605,6 @@ test "an option that a choice offers twice counts once, and isn't rejected if it
 }
 
 // ## Versions
-
-// Returns Ann, who has ordered the foil kit from estimate 1, as job 1.
-fn ann_with_job() -> TestClient {
-  ann = ann_with_estimate()
-  expect order(ann, foil_kit).int_at("id") == 1
-  ann
-}
-
-// Returns a preview's or a version's amounts, and its unused setups.
-fn bill_in(reply: Reply) -> Text {
-  unused = json.decode<List<billing.MadeSetup>>(reply.json_at("unused_setups"))
-  amounts = ["total", "owed", "difference"].map(name => "{name} {reply.int_at("{name}_cents")}")
-  (["{reply.int_at("lines.size")} lines"] + amounts + unused.map(it => "{it.key} {it.cents}")).join(
-    ", "
-  )
-}
-
-fn version_in(reply: Reply) -> Text {
-  "{reply.int_at("version")} {reply.text_at("status")}: {bill_in(reply)}"
-}
-
-const as_ordered: Str = "1 open: 15 lines, total 76500, owed 76500, difference 76500"
 
 test "an order is its job's version 1" {
   with_server(() => {
@@ -753,12 +699,6 @@ test "the database refuses a version that doesn't follow from the last" {
 
 // ## Changes
 
-const bigger_kit: Str = "folder-1000 gloss foil insert-2000 round tag-250 kraft"
-
-fn portions_in(reply: Reply, setup: Str) -> List<Int> {
-  lines_in(reply).filter(line => line.source == setup).map(line => line.cents)
-}
-
 test "a change adds a version, and leaves the first and the report as they were" {
   with_server(() => {
     ann = ann_with_job()
@@ -786,7 +726,7 @@ test "a change adds a version, and leaves the first and the report as they were"
 test "a change that's sent again is stale, unless it's a retry" {
   with_server(() => {
     ann = ann_with_job()
-    retrying = ann.with_header("idempotency-key", "change-1")
+    retrying = keyed(ann, "change-1")
     first = change(retrying, bigger_kit, 98_500)
     expect code_of(change(ann, bigger_kit, 98_500)) == "409 stale_version"
 
@@ -869,7 +809,7 @@ test "whatever fails during a change, a retry leaves one whole version" {
   set_time_limit(5m)
   with_server(() => {
     ann = ann_with_job()
-    retrying = ann.with_header("idempotency-key", "change-1")
+    retrying = keyed(ann, "change-1")
     _ = simulate(() => change(retrying, plain_kit, 62_000))
     expect change(retrying, plain_kit, 62_000).int_at("version") == 2
     job = ann.get("/jobs/1")
@@ -888,7 +828,7 @@ test "canceling adds a last version, with the same revision and title and no lin
     expect code_of(cancel(ann, 1, version: 2)) == "409 stale_version"
     expect code_of(cancel(ann, 76_500)) == "409 amount_differs"
 
-    retrying = ann.with_header("idempotency-key", "cancel-1")
+    retrying = keyed(ann, "cancel-1")
     canceled = cancel(retrying, 0)
     expect canceled.status() == 201 and cancel(retrying, 0).body == canceled.body
     expect version_in(canceled) == "2 canceled: 0 lines, total 0, owed 0, difference -76500"
@@ -910,14 +850,6 @@ test "canceling adds a last version, with the same revision and title and no lin
 
 // ## Progress
 
-// Returns the started pieces, and then the made setups.
-fn marks_in(reply: Reply) -> Text {
-  made = json.decode<List<billing.MadeSetup>>(reply.json_at("made"))
-  (json.decode<List<Text>>(reply.json_at("started")) + made.map(it => "{it.key} {it.cents}")).join(
-    ", "
-  )
-}
-
 test "marks add up, in order of key, and add no version" {
   with_server(() => {
     ann = ann_with_job()
@@ -926,7 +858,7 @@ test "marks add up, in order of key, and add no version" {
     expect marks_in(ann.get("/jobs/1")) == ""
     expect eve.post("/jobs/1/progress", `{"version":1}`).body == `{"started":[],"made":[]}`
 
-    retrying = eve.with_header("idempotency-key", "mark-1")
+    retrying = keyed(eve, "mark-1")
     expect marks_in(mark(retrying, started: "insert", made: "ink ink")) == "insert, ink 5000"
     all = "folder, insert, die 10000, ink 5000"
     expect marks_in(mark(admin(), started: "insert folder", made: "die")) == all
@@ -1069,8 +1001,6 @@ test "the database refuses a version that doesn't pay for just what was made" {
 }
 
 // ## Setups whose keys change
-
-const rekeyed_die = folders_json.replace(`"die"`, `"die-2"`)
 
 test "a made die isn't charged again under a new key, unless it has a new name too" {
   with_server(() => {
@@ -1361,10 +1291,10 @@ test "of ten requests at once to take a mark back, one does, and its retry takes
   with_server(() => {
     ann = ann_with_job()
     staff = [admin(), join("eve", :estimator).1, join("max", :manager).1]
-    marking = admin().with_header("idempotency-key", "mark-1")
+    marking = keyed(admin(), "mark-1")
     expect mark(marking, started: "folder").status() == 200
 
-    clients = List.filled_by(10, i => staff[i % 3].with_header("idempotency-key", "unmark-{i}"))
+    clients = List.filled_by(10, i => keyed(staff[i % 3], "unmark-{i}"))
     replies = tasks.map_index(10, i => unmark(clients[i], started: "folder"))
     refused = replies.filter(reply => reply.status() != 200)
     expect refused.size == 9 and refused.all(reply => code_of(reply) == "422 invalid_progress")
@@ -1407,7 +1337,7 @@ test "whatever fails as marks are taken back, all of them go or none, and a retr
     ann = ann_with_job()
     before = marks_in(mark(admin(), "folder insert", "die ink"))
     after = "insert, ink 5000"
-    retrying = admin().with_header("idempotency-key", "unmark-1")
+    retrying = keyed(admin(), "unmark-1")
     _ = simulate(() => unmark(retrying, "folder", "die"))
     expect [before, after].has(marks_in(ann.get("/jobs/1")))
     expect marks_in(unmark(retrying, "folder", "die")) == after
@@ -1514,7 +1444,7 @@ test "a refund happens once, or not at all" {
     expect partly.json_at("problems") == `[{"field":"ink","reason":"isn't marked as made"}]`
     expect ann.get("/jobs/1").body == before
 
-    clients = List.filled_by(10, i => staff[i % 3].with_header("idempotency-key", "unmark-{i}"))
+    clients = List.filled_by(10, i => keyed(staff[i % 3], "unmark-{i}"))
     replies = tasks.map_index(10, i => unmark(clients[i], made: "block", version: 2))
     refused = replies.filter(reply => reply.status() != 200)
     expect refused.size == 9 and refused.all(reply => code_of(reply) == "409 stale_version")
@@ -1538,7 +1468,7 @@ test "whatever fails during a refund, the mark and the charge go together, and a
     expect mark(admin(), made: "block").status() == 200
     expect change(ann, plain_kit, 69_500).status() == 201
     before = ann.get("/jobs/1").body
-    retrying = admin().with_header("idempotency-key", "unmark-1")
+    retrying = keyed(admin(), "unmark-1")
     _ = simulate(() => unmark(retrying, made: "block", version: 2))
     between = ann.get("/jobs/1").body
 
@@ -1617,12 +1547,6 @@ test "a job that was canceled when that was final is refunded" {
 }
 
 // ## Retrying a refusal
-
-fn keyed(client: TestClient, key: Str) -> TestClient { client.with_header("idempotency-key", key) }
-
-fn is_same(retried: Reply, first: Reply) -> Bool {
-  retried.status() == first.status() and retried.body == first.body
-}
 
 test "the retry of a refused request doesn't take back a mark that was made since" {
   with_server(() => {
@@ -2006,12 +1930,12 @@ fn set_up_customer(name: Str) -> access_test.Customer {
     .replace(`corners", "kind": "finish"`, `corners", "kind": "other"`)  // so that it has each kind
   ids = List.filled_by(3, _ => add_estimate(customer_id, offered, "{name}'s kit").int_at("id"))
   _ = revise(ids[2], 1, offered, "{name}'s kit")
-  _ = customer.post("/estimates/{ids[2]}/preview", order_of(plain, 2))
+  _ = customer.post("/estimates/{ids[2]}/preview", order_of(matte_kit, 2))
   _ = customer.get("/estimates/{ids[2]}/revisions/1")
-  job_ids = ids[..2].map(id => order(customer, plain, id: id).int_at("id"))
-  _ = change(customer, plain, 50_500, id: job_ids[0])
+  job_ids = ids[..2].map(id => order(customer, matte_kit, id: id).int_at("id"))
+  _ = change(customer, matte_kit, 50_500, id: job_ids[0])
   _ = cancel(customer, 0, version: 2, id: job_ids[0])
-  _ = preview(customer, plain, id: job_ids[1])
+  _ = preview(customer, matte_kit, id: job_ids[1])
   _ = mark(admin(), started: "folder insert", made: "die ink", id: job_ids[1])
   _ = unmark(admin(), started: "folder insert", made: "die ink", id: job_ids[1])
   _ = mark(admin(), started: "folder insert", made: "die ink", id: job_ids[1])
