@@ -2,7 +2,6 @@
 import json
 import random
 import sql
-import tasks
 import server/access_test
 import server/db { Schema }
 import server/scenarios { Reply, TestClient, anonymous, wait }
@@ -25,7 +24,7 @@ import ./scene {
 with scenarios
 with Keys, KeyChecks = scene.fake_keys()
 
-fn with_server(steps: fn()) { test_db.run(main, database.Migrations.steps, steps) }
+pub fn with_server(steps: fn()) { test_db.run(main, database.Migrations.steps, steps) }
 
 // ## Accounts
 
@@ -145,16 +144,6 @@ test "an edit adds a revision, and keeps the last" {
     expect ann.get("/estimates/1/revisions/3").status() == 404
     expect ann.put("/estimates/1", "\{}").status() == 403
     expect revise(2, 1, dearer_die).status() == 404
-  })
-}
-
-test "of two edits to the same revision, one is refused" {
-  with_server(() => {
-    ann = ann_with_estimate()
-    statuses = tasks.map_index(2, i => revise(1, 1, dearer_die, "Edit {i}").status())
-    expect statuses.sorted() == [200, 409]
-    expect ann.get("/estimates/1").text_at("title")
-      == if statuses[0] == 200 { "Edit 0" } else { "Edit 1" }
   })
 }
 
@@ -304,89 +293,6 @@ test "later edits never alter the job, or allow a second" {
 }
 
 // ## Races and failures
-
-test "of several orders at once, exactly one becomes the job" {
-  with_server(() => {
-    ann = ann_with_estimate()
-    keys = [matte_kit, fancy_kit, "{matte_kit} emboss"[..]]
-    statuses = tasks.map_index(3, i => order(ann, keys[i]).status())
-    expect statuses.sorted() == [201, 409, 409]
-
-    winner = statuses.find(201) else panic("one succeeded")
-    id = ann.get("/jobs").int_at("items.0.id")
-    expect lines_in(ann.get("/jobs/{id}"))
-      == planning.plan(check(samples.folders()), samples.picks(keys[winner]))
-  })
-}
-
-test "an order that races an edit gets the old price or is refused" {
-  with_server(() => {
-    ann = ann_with_estimate()
-    delays = [10ms, each(0ms, 9ms, 10ms, 11ms, 20ms, 25ms, 30ms, 40ms, 100ms)]
-    replies = tasks.map_index(2, i => {
-      wait(delays[i])
-      if i == 0 { order(ann, matte_kit) } else { revise(1, 1, dearer_die) }
-    })
-
-    expect replies[1].status() == 200
-    listed = ann.get("/jobs")
-    if replies[0].status() == 201 {
-      expect listed.int_at("items.0.total_cents") == 50_500
-    } else {
-      expect replies[0].text_at("code") == "stale_revision" and listed.int_at("items.size") == 0
-    }
-  })
-}
-
-test "someone who renews their own token as it's replaced doesn't keep the account" {
-  with_server(() => {
-    (id, max) = join("max", :manager)
-    delays = [100ms, each(0..40) * 5ms]
-    replies = tasks.map_index(2, i => {
-      wait(delays[i])
-      [admin(), max.with_slow_body(50ms)][i].post("/accounts/{id}/token", "\{}")
-    })
-
-    expect scene.with_token("heir", replies[0].text_at("token")).get("/accounts").status() == 200
-    if replies[1].status() != 401 {
-      expect scene.with_token("max", replies[1].text_at("token")).get("/accounts").status() == 401
-    }
-  })
-}
-
-test "a write that's on its way when its token is replaced is refused" {
-  with_server(() => {
-    ann = (2, ann_with_estimate())
-    (eve, max) = (join("eve", :estimator), join("max", :manager))
-    route = each(0..9)
-    (id, client) = [ann, eve, eve, max, max, ann, ann, eve, eve][route]
-    if route >= 5 { expect order(ann.1, matte_kit).status() == 201 }
-    if route == 8 { expect mark(admin(), made: "die").status() == 200 }
-    slow = client.with_slow_body(1s)
-    statuses = tasks.map_index(2, i => {
-      if i == 0 {
-        wait(500ms)
-        return admin().post("/accounts/{id}/token", "").status()
-      }
-
-      reply = match route {
-        0 => order(slow, matte_kit)
-        1 => add_estimate(2, by: slow)
-        2 => revise(1, 1, dearer_die, by: slow)
-        3 => slow.post("/accounts", scene.new_account("friend", :manager))
-        4 => slow.post("/accounts/2/token", "\{}")
-        5 => change(slow, matte_kit, 50_500)
-        6 => cancel(slow, 0)
-        7 => mark(slow, made: "die")
-        else => unmark(slow, made: "die")
-      }
-
-      reply.status()
-    })
-
-    expect statuses == [201, 401]
-  })
-}
 
 test "whatever fails during an order, a retry leaves one whole job" {
   set_time_limit(5m)
@@ -793,18 +699,6 @@ test "only its customer changes a job, and only to valid picks" {
   })
 }
 
-test "of ten changes at once, exactly one is saved" {
-  with_server(() => {
-    ann = ann_with_job()
-    wanted = [(plain_kit, 62_000), (bigger_kit, 98_500)]
-    replies = tasks.map_index(10, i => change(ann, wanted[i % 2].0, wanted[i % 2].1))
-    refused = replies.filter(reply => reply.status() != 201)
-    expect refused.size == 9 and refused.all(reply => code_of(reply) == "409 stale_version")
-    expect replies.any(reply => reply.body == ann.get("/jobs/1/versions/2").body)
-    expect ann.get("/jobs/1").int_at("version") == 2
-  })
-}
-
 test "whatever fails during a change, a retry leaves one whole version" {
   set_time_limit(5m)
   with_server(() => {
@@ -966,26 +860,6 @@ test "an unused setup keeps its marked cost, and a needed one has its revision's
   })
 }
 
-test "a cancellation that races a mark comes wholly before it or after it" {
-  with_server(() => {
-    ann = ann_with_job()
-    (_, eve) = join("eve", :estimator)
-    delays = [10ms, each(0..21) * 1ms]
-    replies = tasks.map_index(2, i => {
-      wait(delays[i])
-      if i == 0 { cancel(ann, 0) } else { mark(eve, made: "die") }
-    })
-
-    job = ann.get("/jobs/1")
-    if replies[0].status() == 201 {
-      expect code_of(replies[1]) == "409 canceled" and marks_in(job) == ""
-    } else {
-      expect code_of(replies[0]) == "409 amount_differs" and replies[1].status() == 200
-      expect version_in(job) == as_ordered and marks_in(job) == "die 10000"
-    }
-  })
-}
-
 test "the database refuses a version that doesn't pay for just what was made" {
   with_server(() => {
     _ = ann_with_job()
@@ -1092,25 +966,6 @@ test "of several reasons to refuse a change, the first is given" {
     expect code_of(cancel(ann, 1)) == "409 piece_started"
     expect code_of(change(ann, foil_kit, 0)) == "409 amount_differs"
     expect change(ann, foil_kit, 76_500).int_at("difference_cents") == 0
-  })
-}
-
-test "a change that races a start comes wholly before it or after it" {
-  with_server(() => {
-    ann = ann_with_job()
-    delays = [10ms, each(0..21) * 1ms]
-    replies = tasks.map_index(2, i => {
-      wait(delays[i])
-      if i == 0 { change(ann, plain_kit, 62_000) } else { mark(admin(), started: "folder") }
-    })
-
-    job = ann.get("/jobs/1")
-    if replies[0].status() == 201 {
-      expect code_of(replies[1]) == "409 stale_version" and marks_in(job) == ""
-    } else {
-      expect code_of(replies[0]) == "409 piece_started" and replies[1].status() == 200
-      expect version_in(job) == as_ordered and marks_in(job) == "folder"
-    }
   })
 }
 
@@ -1287,50 +1142,6 @@ test "a key that has both kinds of mark loses only the one that's named" {
   })
 }
 
-test "of ten requests at once to take a mark back, one does, and its retry takes back no more" {
-  with_server(() => {
-    ann = ann_with_job()
-    staff = [admin(), join("eve", :estimator).1, join("max", :manager).1]
-    marking = keyed(admin(), "mark-1")
-    expect mark(marking, started: "folder").status() == 200
-
-    clients = List.filled_by(10, i => keyed(staff[i % 3], "unmark-{i}"))
-    replies = tasks.map_index(10, i => unmark(clients[i], started: "folder"))
-    refused = replies.filter(reply => reply.status() != 200)
-    expect refused.size == 9 and refused.all(reply => code_of(reply) == "422 invalid_progress")
-
-    // A late retry of the mistake doesn't make it again.
-    expect marks_in(mark(marking, started: "folder")) == "folder"
-    expect marks_in(ann.get("/jobs/1")) == ""
-
-    expect mark(admin(), started: "folder").status() == 200
-    winner = replies.find_where(reply => reply.status() == 200) else panic("one succeeded")
-    retried = unmark(clients[winner], started: "folder")
-    expect retried.status() == 200 and retried.body == replies[winner].body
-    expect marks_in(retried) == "" and marks_in(ann.get("/jobs/1")) == "folder"
-  })
-}
-
-test "a change that races the taking back of a mark comes wholly before it or after it" {
-  with_server(() => {
-    ann = ann_with_job()
-    expect mark(admin(), made: "block").status() == 200
-    delays = [10ms, each(0..21) * 1ms]
-    replies = tasks.map_index(2, i => {
-      wait(delays[i])
-      if i == 0 { change(ann, plain_kit, 69_500) } else { unmark(admin(), made: "block") }
-    })
-
-    job = ann.get("/jobs/1")
-    if replies[0].status() == 201 {
-      expect code_of(replies[1]) == "409 stale_version" and marks_in(job) == "block 7500"
-    } else {
-      expect code_of(replies[0]) == "409 amount_differs" and replies[1].status() == 200
-      expect version_in(job) == as_ordered and marks_in(job) == ""
-    }
-  })
-}
-
 test "whatever fails as marks are taken back, all of them go or none, and a retry finishes" {
   set_time_limit(5m)
   with_server(() => {
@@ -1430,37 +1241,6 @@ test "a refund keeps an open job's revision, title and lines, whatever the estim
   })
 }
 
-test "a refund happens once, or not at all" {
-  with_server(() => {
-    ann = ann_with_job()
-    staff = [admin(), join("eve", :estimator).1, join("max", :manager).1]
-    expect mark(admin(), made: "die block").status() == 200
-    expect change(ann, plain_kit, 69_500).status() == 201
-    before = ann.get("/jobs/1").body
-
-    expect unmark(ann, made: "block", version: 2).status() == 403
-    partly = unmark(admin(), made: "block ink", version: 2)
-    expect code_of(partly) == "422 invalid_progress"
-    expect partly.json_at("problems") == `[{"field":"ink","reason":"isn't marked as made"}]`
-    expect ann.get("/jobs/1").body == before
-
-    clients = List.filled_by(10, i => keyed(staff[i % 3], "unmark-{i}"))
-    replies = tasks.map_index(10, i => unmark(clients[i], made: "block", version: 2))
-    refused = replies.filter(reply => reply.status() != 200)
-    expect refused.size == 9 and refused.all(reply => code_of(reply) == "409 stale_version")
-    refunded = "3 open: 12 lines, total 62000, owed 62000, difference -7500"
-    expect version_in(ann.get("/jobs/1")) == refunded
-
-    for i, first in replies {
-      retried = unmark(clients[i], made: "block", version: 2)
-      expect retried.status() == first.status() and retried.body == first.body
-    }
-
-    expect marks_in(unmark(admin(), made: "die", version: 3)) == ""
-    expect version_in(ann.get("/jobs/1")) == refunded
-  })
-}
-
 test "whatever fails during a refund, the mark and the charge go together, and a retry finishes" {
   set_time_limit(5m)
   with_server(() => {
@@ -1476,28 +1256,6 @@ test "whatever fails during a refund, the mark and the charge go together, and a
     after = ann.get("/jobs/1")
     expect version_in(after) == "3 open: 12 lines, total 62000, owed 62000, difference -7500"
     expect marks_in(after) == "" and (between == before or between == after.body)
-  })
-}
-
-test "a change that races a refund comes wholly before it or after it" {
-  with_server(() => {
-    ann = ann_with_job()
-    expect mark(admin(), made: "block").status() == 200
-    expect change(ann, plain_kit, 69_500).status() == 201
-    delays = [10ms, each(0..21) * 1ms]
-    replies = tasks.map_index(2, i => {
-      wait(delays[i])
-      if i == 0 { change(ann, foil_kit, 76_500, 2) } else { unmark(admin(), "", "block", 2) }
-    })
-
-    job = ann.get("/jobs/1")
-    if replies[0].status() == 201 {
-      expect code_of(replies[1]) == "409 stale_version" and marks_in(job) == "block 7500"
-      expect version_in(job) == "3 open: 15 lines, total 76500, owed 76500, difference 7000"
-    } else {
-      expect code_of(replies[0]) == "409 stale_version" and marks_in(job) == ""
-      expect version_in(job) == "3 open: 12 lines, total 62000, owed 62000, difference -7500"
-    }
   })
 }
 
@@ -1593,26 +1351,6 @@ test "a refusal uses up its key for 24 hours, and is then judged afresh" {
     expect code_of(first) == "422 invalid_progress" and is_same(unmark(retrying, "folder"), first)
     scenarios.move_clock(2m)
     expect marks_in(unmark(retrying, started: "folder")) == ""
-  })
-}
-
-test "a request that's sent several times as a mark is made has one outcome" {
-  with_server(() => {
-    ann = ann_with_job()
-    (_, eve) = join("eve", :estimator)
-    delay = each(0..12) * 10ms
-    replies = tasks.map_index(6, i => {
-      wait(if i == 5 { delay } else { i * 4ms })
-      if i == 5 { mark(admin(), "folder") } else { unmark(keyed(eve, "b"), "folder") }
-    })
-
-    expect replies[5].status() == 200 and replies[..5].all(reply => is_same(reply, replies[0]))
-    if replies[0].status() == 200 {
-      expect marks_in(ann.get("/jobs/1")) == ""
-    } else {
-      expect code_of(replies[0]) == "422 invalid_progress"
-      expect marks_in(ann.get("/jobs/1")) == "folder"
-    }
   })
 }
 
