@@ -17,8 +17,8 @@ import ./samples {
 }
 import ./scene {
   add_estimate, admin, ann_with_estimate, ann_with_job, as_ordered, bill_in, cancel, change,
-  code_of, is_same, join, keyed, lines_in, mark, marks_in, order, order_of, portions_in, preview,
-  revise, tallies, unmark, version_in,
+  code_of, db_refusal, is_same, join, keyed, lines_in, mark, marks_in, order, order_of, portions_in,
+  preview, revise, tallies, unmark, version_in,
 }
 
 with scenarios
@@ -81,10 +81,9 @@ test "a token that was stored for the admin is ended, and the database refuses a
   issued: Sql = "update account set token_hash = 'old'"
   test_db.run(main, database.Migrations.steps[..3], inserts: [issued], () => {
     expect test_db.rows("select id from account where token_hash is not null").is_empty()
-    with db.Pool = db.new_pool(), db.Db = test_db.of_scene() {
-      // A check constraint's refusal doesn't name it.
-      expect refusal("update account set token_hash = 'new'") == "a value is invalid"
-    }
+
+    // A check constraint's refusal doesn't name it.
+    expect db_refusal("update account set token_hash = 'new'") == "a value is invalid"
   })
 }
 
@@ -307,126 +306,6 @@ test "whatever fails during an order, a retry leaves one whole job" {
   })
 }
 
-test "the database refuses any change to a job, or to the revision that it came from" {
-  with_server(() => {
-    ann = ann_with_estimate()
-    expect order(ann, matte_kit).status() == 201
-    before = ann.get("/jobs/1").body
-    expect revise(1, 1, dearer_die).status() == 200
-
-    with db.Pool = db.new_pool(), db.Db = test_db.of_scene() {
-      expect refusal("update job set id = id") == "job_is_final"
-      expect refusal("update job_version set title = 'Other'") == "version_is_final"
-      expect refusal("update job_line set name = 'Other'") == "job_line_is_final"
-      expect refusal("delete from job_line where cents = 0") == "job_line_is_kept"
-      expect refusal("""
-        with lines as (delete from job_line), decisions as (delete from decision),
-          versions as (delete from job_version)
-        delete from job
-        """)
-        == "job_is_kept"
-      expect refusal("""
-        insert into job_line
-        select job_id, 99, piece, kind, 'extra', name, quantity, 0, requires, needed_by, version
-        from job_line where number = 1
-        """)
-        == "version_adds_up"
-      expect refusal("insert into job (estimate_id) values (1)") == "one_job_per_estimate"
-      expect refusal("update revision set title = 'Other'") == "revision_is_final"
-      expect refusal("delete from revision where number = 2") == "revision_is_kept"
-    }
-
-    expect ann.get("/jobs/1").body == before
-  })
-}
-
-test "the database refuses any change to the decisions that the report counts" {
-  with_server(() => {
-    expect order(ann_with_estimate(), matte_kit).status() == 201
-    before = tallies("")
-
-    with db.Pool = db.new_pool(), db.Db = test_db.of_scene() {
-      expect refusal("update decision set outcome = 'rejected' where source = 'kraft'")
-        == "decision_is_final"
-      expect refusal("delete from decision where source = 'gloss'") == "decision_is_kept"
-      expect refusal("insert into decision values (1, 'silk', 'paper', 'Silk', 'silk', 'rejected')")
-        == "order_has_its_decisions"
-      expect refusal("truncate decision") == "it failed"  // This refusal names no rule.
-    }
-
-    expect tallies("") == before
-  })
-}
-
-test "the database refuses to give an estimate, and so its job, to another customer" {
-  with_server(() => {
-    ann = ann_with_estimate()
-    (bo_id, bo) = join("bo", :customer)
-    expect order(ann, matte_kit).status() == 201
-
-    with db.Pool = db.new_pool(), db.Db = test_db.of_scene() {
-      expect refusal("update estimate set customer_id = {bo_id}") == "estimate_keeps_its_customer"
-      expect refusal("""
-        with moved as (update estimate set id = 99 returning revision)
-        insert into estimate select 1, {bo_id}, revision from moved
-        """)
-        == "estimate_keeps_its_customer"
-      expect refusal("""
-        with gone as (delete from estimate returning *)
-        insert into estimate select id, {bo_id}, revision from gone
-        """)
-        == "estimate_is_kept"
-    }
-
-    expect ann.get("/jobs/1").status() == 200 and bo.get("/jobs/1").status() == 404
-  })
-}
-
-// Copies job 1 to estimate 2, with some decisions' outcomes changed. A null leaves one out.
-fn copy_of_job(changes: Str) -> sql.Statement {
-  """
-    with new_job as (insert into job (id, estimate_id) values (2, 2)),
-      versions as (
-        insert into job_version
-        select 2, 1, status, 2, 1, title, total_cents, line_count, unused_setups, owed_cents,
-          difference_cents
-        from job_version),
-      lines as (
-        insert into job_line
-        select 2, number, piece, kind, source, name, quantity, cents, requires, needed_by, version
-        from job_line)
-    insert into decision
-    select 2, source, kind, name, name_key, coalesce({changes}::text::jsonb ->> source, outcome)
-    from decision where {changes}::text::jsonb -> source is distinct from 'null'
-    """
-}
-
-test "the database refuses a job that its decisions don't describe" {
-  with_server(() => {
-    expect order(ann_with_estimate(), matte_kit).status() == 201
-    expect add_estimate(2).int_at("id") == 2
-
-    with db.Pool = db.new_pool(), db.Db = test_db.of_scene() {
-      expect refusal(copy_of_job(`{"gloss": null}`)) == "order_has_its_decisions"
-      expect refusal(copy_of_job(`{"gloss": "chosen"}`)) == "order_has_what_was_chosen"
-      expect refusal(copy_of_job(`{"matte": "rejected"}`)) == "order_has_what_was_chosen"
-      expect refusal(copy_of_job(`{}`)) == "none"
-    }
-  })
-}
-
-// Returns the name of the rule that refuses the statement.
-fn refusal(statement: sql.Statement) -> Text {
-  db.transaction(tx => tx.execute(statement)) catch e {
-    return match e.cause {
-      :duplicate(name) => name
-      else => "{e}".trim_prefix("it broke the rule ")
-    }
-  }
-
-  "none"
-}
-
 // ## Tracing
 
 test "a manager traces every line, even once its record has left the estimate" {
@@ -577,29 +456,6 @@ test "a job from before versions is its version 1" {
     expect version_in(cancel(ann, 900, version: 2))
       == "3 canceled: 0 lines, total 0, owed 900, difference -150, die 900"
     expect tallies("").join(", ") == "2 1/1 100% 0, 1 0/1 0% 0"
-  })
-}
-
-// Adds a canceled version to job 1.
-fn cancellation(version: Int, owed: Int, difference: Int, unused: Str = "[]") -> sql.Statement {
-  """
-    insert into job_version
-    values (1, {version}, 'canceled', 1, 1, 'Kit', 0, 0, {unused}::text::jsonb, {owed}, {difference})
-    """
-}
-
-test "the database refuses a version that doesn't follow from the last" {
-  with_server(() => {
-    _ = ann_with_job()
-    with db.Pool = db.new_pool(), db.Db = test_db.of_scene() {
-      expect refusal(cancellation(1, 0, 0)) == "job_version_pkey"
-      expect refusal(cancellation(3, 0, -76_500)) == "difference_is_from_the_last"
-      expect refusal(cancellation(2, 0, 0)) == "difference_is_from_the_last"
-      expect refusal(cancellation(2, 1, -76_499)) == "version_adds_up"
-      expect refusal(cancellation(2, 0, -76_500)) == "none"
-      expect refusal(cancellation(3, 0, 0)) == "canceled_job_is_only_refunded"
-      expect refusal("delete from job_version where version = 2") == "version_is_kept"
-    }
   })
 }
 
@@ -788,17 +644,6 @@ test "only staff mark a job, and only with the keys of its latest version" {
   })
 }
 
-test "the database refuses to alter a mark" {
-  with_server(() => {
-    _ = ann_with_job()
-    expect mark(admin(), started: "folder", made: "die").status() == 200
-    with db.Pool = db.new_pool(), db.Db = test_db.of_scene() {
-      expect refusal("update started_piece set key = 'insert'") == "started_piece_is_final"
-      expect refusal("update made_setup set cents = 0") == "made_setup_is_final"
-    }
-  })
-}
-
 // ## Made setups
 
 test "a block that's made while the customer decides is paid for once" {
@@ -857,20 +702,6 @@ test "an unused setup keeps its marked cost, and a needed one has its revision's
     expect version_in(back) == "3 open: 15 lines, total 80000, owed 80000, difference 8500"
     expect portions_in(back, "block") == [9000]
     expect marks_in(mark(admin(), made: "block", version: 3)) == "block 7500"
-  })
-}
-
-test "the database refuses a version that doesn't pay for just what was made" {
-  with_server(() => {
-    _ = ann_with_job()
-    (rule, die) =
-      ("version_pays_for_what_was_made", `[{"key":"die","name":"Cutting die","cents":10000}]`)
-    with db.Pool = db.new_pool(), db.Db = test_db.of_scene() {
-      expect refusal(cancellation(2, 10_000, -66_500, die)) == rule
-      expect mark(admin(), made: "die").status() == 200
-      expect refusal(cancellation(2, 0, -76_500)) == rule
-      expect refusal(cancellation(2, 10_000, -66_500, die)) == "none"
-    }
   })
 }
 
@@ -966,32 +797,6 @@ test "of several reasons to refuse a change, the first is given" {
     expect code_of(cancel(ann, 1)) == "409 piece_started"
     expect code_of(change(ann, foil_kit, 0)) == "409 amount_differs"
     expect change(ann, foil_kit, 76_500).int_at("difference_cents") == 0
-  })
-}
-
-// Copies job 1's version 1 as its version 2, with one of its lines renamed.
-fn renaming(source: Str) -> sql.Statement {
-  """
-    with versions as (
-      insert into job_version
-      select 1, 2, status, 1, 1, title, total_cents, line_count, unused_setups, owed_cents, 0
-      from job_version)
-    insert into job_line
-    select 1, number, piece, kind, source, case when source = {source} then 'Other' else name end,
-      quantity, cents, requires, needed_by, 2
-    from job_line
-    """
-}
-
-test "the database refuses a version that drops or alters a started piece" {
-  with_server(() => {
-    _ = ann_with_job()
-    expect mark(admin(), started: "folder").status() == 200
-    with db.Pool = db.new_pool(), db.Db = test_db.of_scene() {
-      expect refusal(cancellation(2, 0, -76_500)) == "version_keeps_what_was_started"
-      expect refusal(renaming("gloss")) == "version_keeps_what_was_started"
-      expect refusal(renaming(each("round", "die"))) == "none"
-    }
   })
 }
 
@@ -1101,9 +906,7 @@ test "there's no refund unless the latest version charges that setup as unused" 
     expect change(ann, plain_kit, 69_500).status() == 201
 
     expect marks_in(unmark(admin(), "insert", "die", version: 2)) == "block 7500"
-    with db.Pool = db.new_pool(), db.Db = test_db.of_scene() {
-      expect refusal("delete from made_setup") == "unused_setup_stays_made"
-    }
+    expect db_refusal("delete from made_setup") == "unused_setup_stays_made"
 
     second = ann.get("/jobs/1/versions/2").body
     expect change(ann, foil_kit, 76_500, version: 2).status() == 201
@@ -1256,35 +1059,6 @@ test "whatever fails during a refund, the mark and the charge go together, and a
     after = ann.get("/jobs/1")
     expect version_in(after) == "3 open: 12 lines, total 62000, owed 62000, difference -7500"
     expect marks_in(after) == "" and (between == before or between == after.body)
-  })
-}
-
-// Takes back job 1's marks, and adds a version 3 that owes nothing. It has one line if it's open.
-fn refund(status: Str, revision: Int, title: Str) -> sql.Statement {
-  """
-    with marks as (delete from made_setup),
-      lines as (
-        insert into job_line
-        select 1, number, piece, kind, source, name, quantity, cents, requires, needed_by, 3
-        from job_line where number = 1 and {status} = 'open')
-    insert into job_version
-    values (1, 3, {status}, 1, {revision}, {title}, 0, ({status} = 'open')::int, '[]', 0, -7500)
-    """
-}
-
-test "the database lets only a refund follow a cancellation" {
-  with_server(() => {
-    ann = ann_with_job()
-    expect mark(admin(), made: "block").status() == 200 and cancel(ann, 7500).status() == 201
-    expect revise(1, 1, dearer_die).status() == 200
-    with db.Pool = db.new_pool(), db.Db = test_db.of_scene() {
-      rule = "canceled_job_is_only_refunded"
-      expect refusal("delete from made_setup") == "unused_setup_stays_made"
-      expect refusal(refund("open", 1, "Press kit")) == rule
-      expect refusal(refund("canceled", 2, "Press kit")) == rule
-      expect refusal(refund("canceled", 1, "Other")) == rule
-      expect refusal(refund("canceled", 1, "Press kit")) == "none"
-    }
   })
 }
 

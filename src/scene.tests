@@ -1,7 +1,10 @@
 // Helpers for tests that run the real server beside an empty database.
 import json
 import keys { FakeKeys }
+import sql
+import server/db
 import server/scenarios { Reply, TestClient, as_user }
+import server/test_db
 import ./access { Role }
 import ./billing
 import ./planning
@@ -211,4 +214,21 @@ pub fn tallies(query: Str) -> List<Text> {
 
     after = page.at("next").opt_text() else return found
   }
+}
+
+// ## The database
+
+// Sends a statement straight to the database, as another program could. Returns the name of the
+// rule that refuses it, or "none".
+pub fn db_refusal(statement: sql.Statement) -> Text {
+  with db.Pool = db.new_pool(), db.Db = test_db.of_scene() {
+    db.transaction(tx => tx.execute(statement)) catch e {
+      return match e.cause {
+        :duplicate(name) => name
+        else => "{e}".trim_prefix("it broke the rule ")
+      }
+    }
+  }
+
+  "none"
 }
