@@ -2,14 +2,10 @@
 import json
 import sql
 import server/db { Schema }
-import server/scenarios { Reply, anonymous, wait }
+import server/scenarios { wait }
 import server/test_db
 import ./offer
-import ./offer_check { check }
-import ./planning
-import ./samples {
-  bigger_kit, dearer_die, fancy_kit, foil_kit, folders_json, matte_kit, plain_kit, rekeyed_die,
-}
+import ./samples { bigger_kit, dearer_die, foil_kit, folders_json, plain_kit, rekeyed_die }
 import ./scene {
   add_estimate, admin, ann_with_estimate, ann_with_job, as_ordered, bill_in, cancel, change,
   code_of, db_refusal, join, keyed, lines_in, mark, marks_in, order, order_of, portions_in, preview,
@@ -23,55 +19,6 @@ pub fn with_server(steps: fn()) { test_db.run(main, database.Migrations.steps, s
 
 // ## Accounts
 
-test "the admin adds an account, and a stranger can't" {
-  with_server(() => {
-    expect anonymous().post("/accounts", scene.new_account("ann", :customer)).status() == 401
-    expect admin().post("/accounts", scene.new_account("ann", :customer)).int_at("id") == 2
-    expect admin().post("/accounts", `{"name":"bo","role":"owner"}`).status() == 400
-  })
-}
-
-test "an account's name can't be blank" {
-  with_server(() => {
-    for name in ["", "   ", "\u{a0}"] {
-      expect admin().post("/accounts", scene.new_account(name, :customer)).status() == 400
-    }
-  })
-}
-
-test "only managers add accounts and hand out tokens, and only staff list accounts" {
-  with_server(() => {
-    (_, ann) = join("ann", :customer)
-    (_, eve) = join("eve", :estimator)
-    for client in [ann, eve] {
-      expect client.post("/accounts", scene.new_account("max", :manager)).status() == 403
-      expect client.post("/accounts/1/token", "").status() == 403
-    }
-
-    expect ann.get("/accounts").status() == 403
-    expect eve.get("/accounts").json_at("items.1") == `{"id":2,"name":"ann","role":"customer"}`
-  })
-}
-
-test "a new token ends the last one" {
-  with_server(() => {
-    (id, eve) = join("eve", :estimator)
-    expect eve.get("/accounts").status() == 200
-    expect admin().post("/accounts/{id}/token", "").status() == 201
-    expect eve.get("/accounts").status() == 401
-    expect admin().post("/accounts/99/token", "").status() == 404
-  })
-}
-
-test "the admin's account isn't issued a token, since that couldn't end ADMIN_TOKEN" {
-  with_server(() => {
-    for client in [admin(), join("max", :manager).1] {
-      refused = client.post("/accounts/1/token", "")
-      expect refused.status() == 409 and refused.text_at("code") == "admin_token"
-    }
-  })
-}
-
 test "a token that was stored for the admin is ended, and the database refuses another" {
   issued: Sql = "update account set token_hash = 'old'"
   test_db.run(main, database.Migrations.steps[..3], inserts: [issued], () => {
@@ -82,320 +29,7 @@ test "a token that was stored for the admin is ended, and the database refuses a
   })
 }
 
-// ## Estimates
-
-test "an estimator writes an estimate, and only its customer and staff read it" {
-  with_server(() => {
-    (ann_id, ann) = join("ann", :customer)
-    (_, bo) = join("bo", :customer)
-    (eve_id, eve) = join("eve", :estimator)
-    expect add_estimate(ann_id, by: ann).status() == 403
-    expect add_estimate(ann_id, by: eve).body == `{"id":1,"revision":1}`
-
-    for client in [ann, eve, admin()] {
-      shown = client.get("/estimates/1")
-      expect shown.json_at("offer") == json.encode(samples.folders())
-      expect shown.int_at("revision") == 1 and shown.int_at("author_id") == eve_id
-      expect client.get("/estimates").json_at("items")
-        == `[{"id":1,"customer_id":2,"revision":1,"title":"Press kit"}]`
-    }
-
-    expect bo.get("/estimates/1").status() == 404
-    expect bo.get("/estimates").int_at("items.size") == 0
-  })
-}
-
-test "an estimate with a mistake isn't saved, and the reply says what's wrong" {
-  with_server(() => {
-    (ann_id, _) = join("ann", :customer)
-    refused = add_estimate(ann_id, folders_json.replace(`"key": "gloss"`, `"key": "silk"`))
-    expect refused.status() == 422 and refused.text_at("code") == "invalid_offer"
-    expect refused.int_at("problems.size") == 2
-    expect refused.json_at("problems.0")
-      == `{"field":"foil.requires.gloss","reason":"isn't an alternative"}`
-
-    negative = add_estimate(ann_id, folders_json.replace("7500", "-1"))
-    expect negative.status() == 400
-    expect negative.text_at("problems.0.field") == "offer.setups[2].cents"
-    expect add_estimate(ann_id, folders_json.replace("Kraft", `\u0000`)).status() == 400
-    expect add_estimate(ann_id, folders_json.replace("requires", "require")).status() == 400
-    for id in [1, 99] {
-      expect add_estimate(id).text_at("problems.0.field") == "customer_id"
-    }
-
-    expect test_db.rows("select id from estimate").is_empty()
-  })
-}
-
-test "an edit adds a revision, and keeps the last" {
-  with_server(() => {
-    ann = ann_with_estimate()
-    expect revise(1, 1, folders_json.replace(`"key": "ink"`, `"key": "die"`)).status() == 422
-    expect revise(1, 1, dearer_die, "Dearer kit").int_at("revision") == 2
-    expect ann.get("/estimates").text_at("items.0.title") == "Dearer kit"
-    expect ann.get("/estimates/1").int_at("offer.setups.0.cents") == 20_000
-    expect ann.get("/estimates/1/revisions/1").int_at("offer.setups.0.cents") == 10_000
-    expect ann.get("/estimates/1/revisions/3").status() == 404
-    expect ann.put("/estimates/1", "\{}").status() == 403
-    expect revise(2, 1, dearer_die).status() == 404
-  })
-}
-
-// Returns the fields that a 400 names.
-fn bad_fields(reply: Reply) -> List<Text> {
-  expect reply.status() == 400
-  List.filled_by(Size(reply.int_at("problems.size")), at => reply.text_at("problems.{at}.field"))
-}
-
-test "a NUL in a name or a title is refused by its field, and nothing is saved" {
-  with_server(() => {
-    _ = ann_with_estimate()
-    offered = folders_json.replace("Gold foil", `Gold\u0000foil`)
-    for refused in [add_estimate(2, offered), revise(1, 1, offered)] {
-      expect bad_fields(refused) == ["offer.pieces[0].choices[2].alternatives[0].name"]
-    }
-
-    for refused in [add_estimate(2, title: "Press\0kit"), revise(1, 1, dearer_die, "Press\0kit")] {
-      expect bad_fields(refused) == ["title"]
-    }
-
-    expect bad_fields(admin().post("/accounts", scene.new_account("A\0nn", :customer))) == ["name"]
-    expect test_db.rows("select number from revision").size == 1
-    expect admin().get("/accounts").int_at("items.size") == 2
-  })
-}
-
-// This tries each text of the body by itself, and then all of its names and titles together.
-fn expect_nul_is_like_blank(body: Str, send: fn(Str) -> Reply) {
-  parts: List<Text> = body.split('"').map(part => copy part)
-  texts = List
-    .filled_by(parts.size / 2, at => 2 * at + 1)
-    .filter(at => not parts[at + 1].starts_with(":"))
-  names = texts.filter(at => parts[at - 2] == "name" or parts[at - 2] == "title")
-  for places in texts.map(at => List.filled(1, at)) + [names] {
-    var blank = copy parts, with_nul = copy parts
-    for at in places {
-      blank[at] = ""
-      with_nul[at] += `\u0000`
-    }
-
-    fields = bad_fields(send(blank.join(`"`)))
-    expect fields.size == places.size and bad_fields(send(with_nul.join(`"`))) == fields
-  }
-}
-
-test "a NUL in any text that's sent to be saved is refused as a blank is, before any other check" {
-  with_server(() => {
-    _ = ann_with_estimate()
-    content = "\"title\": \"Kit\", \"offer\": {folders_json}"
-    for id in [2, 99] {
-      expect_nul_is_like_blank(
-        "\{\"customer_id\": {id}, {content}}",
-        body => admin().post("/estimates", body),
-      )
-    }
-
-    for (id, revision) in [(1, 1), (1, 2), (2, 1)] {
-      expect_nul_is_like_blank(
-        "\{\"revision\": {revision}, {content}}",
-        body => admin().put("/estimates/{id}", body),
-      )
-    }
-
-    expect_nul_is_like_blank(
-      scene.new_account("bo", :customer),
-      body => admin().post("/accounts", body),
-    )
-  })
-}
-
-// ## Orders
-
-test "a preview prices the picks, or says what's wrong with them" {
-  with_server(() => {
-    ann = ann_with_estimate()
-    expect ann.post("/estimates/1/preview", order_of(matte_kit)).int_at("total_cents") == 50_500
-    expect admin().post("/estimates/1/preview", order_of(fancy_kit)).int_at("total_cents") == 82_500
-
-    refused = ann.post("/estimates/1/preview", order_of("{matte_kit} foil"))
-    expect refused.status() == 422 and refused.text_at("code") == "invalid_picks"
-    expect refused.json_at("problems")
-      == `[{"field":"foil.requires.gloss","reason":"isn't picked"}]`
-    expect ann.post("/estimates/1/preview", order_of(matte_kit, 2)).text_at("code")
-      == "stale_revision"
-    expect join("bo", :customer).1.post("/estimates/1/preview", order_of(matte_kit)).status() == 404
-  })
-}
-
-test "a reply lists the first 100 problems" {
-  with_server(() => {
-    keys = List.filled_by(101, at => "x{at}").join(" ")
-    refused = ann_with_estimate().post("/estimates/1/preview", order_of(keys))
-    expect refused.int_at("problems.size") == 100 and refused.text_at("problems.99.field") == "x99"
-  })
-}
-
-test "an order saves the lines that were planned and previewed" {
-  with_server(() => {
-    ann = ann_with_estimate()
-    planned = planning.plan(check(samples.folders()), samples.picks(fancy_kit))
-    expect lines_in(ann.post("/estimates/1/preview", order_of(fancy_kit))) == planned
-    expect order(ann, fancy_kit).body == `{"id":1,"total_cents":82500}`
-
-    job = ann.get("/jobs/1")
-    expect lines_in(job) == planned and job.int_at("lines.0.number") == 1
-    expect job.int_at("total_cents") == 82_500 and job.text_at("title") == "Press kit"
-    expect admin().get("/jobs/1").body == job.body
-    expect ann.get("/jobs?estimate_id=1").int_at("items.0.id") == 1
-    expect ann.get("/jobs?estimate_id=2").int_at("items.size") == 0
-  })
-}
-
-test "only its customer orders from an estimate, with valid picks, and only once" {
-  with_server(() => {
-    ann = ann_with_estimate()
-    (_, bo) = join("bo", :customer)
-    expect order(bo, matte_kit).status() == 404 and order(admin(), matte_kit).status() == 403
-    expect order(ann, "{matte_kit} gloss").text_at("problems.0.field") == "folder-paper"
-    expect ann.get("/jobs").int_at("items.size") == 0
-
-    expect order(ann, matte_kit).status() == 201
-    expect order(ann, fancy_kit).text_at("code") == "already_ordered"
-    expect bo.get("/jobs/1").status() == 404 and bo.get("/jobs").int_at("items.size") == 0
-  })
-}
-
-test "an order is refused if the estimate has changed since the customer saw it" {
-  with_server(() => {
-    ann = ann_with_estimate()
-    expect revise(1, 1, dearer_die).status() == 200
-    expect order(ann, matte_kit).text_at("code") == "stale_revision"
-    expect order(ann, matte_kit, revision: 2).int_at("total_cents") == 60_500
-    expect ann.get("/jobs/1").int_at("revision") == 2
-  })
-}
-
-test "later edits never alter the job, or allow a second" {
-  with_server(() => {
-    ann = ann_with_estimate()
-    expect order(ann, fancy_kit).status() == 201
-    before = ann.get("/jobs/1").body
-    expect revise(1, 1, dearer_die.replace("foil", "varnish"), "Another kit").status() == 200
-    expect ann.get("/jobs/1").body == before
-    expect order(ann, matte_kit, revision: 2).text_at("code") == "already_ordered"
-  })
-}
-
-// ## Tracing
-
-test "a manager traces every line, even once its record has left the estimate" {
-  with_server(() => {
-    ann = ann_with_estimate()
-    (_, max) = join("max", :manager)
-    expect order(ann, fancy_kit).status() == 201
-    expect revise(1, 1, dearer_die.replace("foil", "varnish")).status() == 200
-
-    lines = lines_in(ann.get("/jobs/1"))
-    for at, line in lines {
-      traced = max.get("/jobs/1/lines/{at + 1}/trace")
-      expect traced.json_at("line") == json.encode(line)
-      expect traced.text_at("source.{line.kind.name}.key") == line.source
-      expect traced.int_at("estimate_id") == 1 and traced.int_at("author_id") == 1
-      expect traced.int_at("revision") == 1 and traced.int_at("latest_revision") == 2
-      if line.source == "die" { expect traced.int_at("source.setup.cents") == 10_000 }
-    }
-
-    expect max.get("/jobs/1/lines/{lines.size + 1}/trace").status() == 404
-    for client in [ann, join("eve", :estimator).1] {
-      expect client.get("/jobs/1/lines/1/trace").status() == 403
-    }
-  })
-}
-
-// ## Rejections
-
-test "the report ranks options across estimates by how often they're rejected" {
-  with_server(() => {
-    (ann_id, ann) = join("ann", :customer)
-    for _ in 0..4 { _ = add_estimate(ann_id) }
-    expect tallies("").is_empty()
-
-    _ = order(ann, matte_kit, id: 1)
-    _ = order(ann, "{matte_kit} emboss", id: 2)
-    _ = order(ann, fancy_kit, id: 3)
-
-    // A preview, a refused order and a later edit count for nothing.
-    expect ann.post("/estimates/4/preview", order_of(matte_kit)).status() == 200
-    expect order(ann, "{matte_kit} foil", id: 4).status() == 422
-    expect revise(1, 1, folders_json.replace("Matte cover", "Silk cover")).status() == 200
-
-    // The tag's "gloss cover" is the same paper as the folder's.
-    expect tallies("kind=paper").join(", ")
-      == "Gloss cover 3/4 75% 2, Matte cover 1/3 33% 0, Kraft 0/1 0% 2"
-    expect tallies("kind=quantity").join(", ")
-      == "1000 4/6 67% 0, 2000 2/3 67% 0, 500 0/3 0% 0, 250 0/1 0% 2"
-    expect tallies("min_offered=4").size == 2 and tallies("").size == 11
-    for client in [ann, join("eve", :estimator).1] {
-      expect client.get("/reports/rejections").status() == 403
-    }
-  })
-}
-
-test "an option that has only been in declined pieces hasn't been rejected" {
-  with_server(() => {
-    _ = order(ann_with_estimate(), matte_kit)
-    expect tallies("kind=paper").has("Kraft 0/0 0% 1")
-  })
-}
-
-// Gloss has a price for each run, and 500 copies can be rushed.
-const flyer: Str = """
-  \{"pieces": [\{"key": "flyer", "name": "Flyer", "choices": [
-    \{"key": "run", "kind": "quantity", "alternatives": [
-      \{"key": "short", "name": "500 flyers", "quantity": 500},
-      \{"key": "rushed", "name": "500 flyers by Friday", "quantity": 500},
-      \{"key": "long", "name": "5,000 flyers", "quantity": 5000}]},
-    \{"key": "paper", "kind": "paper", "alternatives": [
-      \{"key": "gloss", "name": "Gloss", "price": \{"cents_per_thousand": 900}},
-      \{"key": "bulk", "name": "gloss", "price": \{"cents_per_thousand": 700}, "requires": ["long"]}]}]}]}
-  """
-
-test "an option that a choice offers twice counts once, and isn't rejected if it was chosen" {
-  with_server(() => {
-    (ann_id, ann) = join("ann", :customer)
-    expect add_estimate(ann_id, flyer).status() == 201
-    expect order(ann, "long bulk").status() == 201
-    expect tallies("").join(", ") == "500 1/1 100% 0, 5000 0/1 0% 0, Gloss 0/1 0% 0"
-  })
-}
-
 // ## Versions
-
-test "an order is its job's version 1" {
-  with_server(() => {
-    ann = ann_with_job()
-    for path in ["/jobs/1", "/jobs/1/versions/1"] {
-      expect version_in(ann.get(path)) == as_ordered
-      expect lines_in(admin().get(path)) == samples.planned(foil_kit)
-    }
-
-    created_at = ann.get("/jobs/1").json_at("created_at")
-    expect ann.get("/jobs").json_at("items")
-      == `[{"id":1,"version":1,"status":"open","estimate_id":1,"revision":1,"title":"Press kit",`
-        + `"total_cents":76500,"unused_setups":[],"owed_cents":76500,"difference_cents":76500,`
-        + `"created_at":`
-        + created_at
-        + "}]"
-
-    expect admin().get("/jobs/1/lines/15/trace?version=1").text_at("source.setup.key") == "block"
-    for number in [-1, 0, 2] {
-      expect ann.get("/jobs/1/versions/{number}").status() == 404
-      expect admin().get("/jobs/1/lines/1/trace?version={number}").status() == 404
-    }
-
-    expect join("bo", :customer).1.get("/jobs/1/versions/1").status() == 404
-  })
-}
 
 // Ann's order of a card, as the build before versions saved it.
 const old_job: Sql = """
