@@ -6,8 +6,8 @@ import ../main { with_server }
 import ../offer
 import ../samples { bigger_kit, dearer_die, foil_kit, folders_json, plain_kit, rekeyed_die }
 import ../scene {
-  admin, ann_with_job, as_ordered, bill_in, cancel, change, code_of, join, keyed, lines_in, mark,
-  marks_in, order, portions_in, preview, revise, tallies, unmark, version_in,
+  admin, ann_with_estimate, ann_with_job, as_ordered, bill_in, cancel, change, code_of, join, keyed,
+  lines_in, mark, marks_in, order, portions_in, preview, revise, tallies, unmark, version_in,
 }
 
 with scenarios
@@ -70,6 +70,24 @@ test "a change keeps its revision's title and prices, or takes the latest's" {
     moved = change(ann, plain_kit, 72_000, version: 2, revision: 3)
     expect moved.text_at("title") == "Dearer kit" and moved.int_at("revision") == 3
     expect code_of(change(ann, plain_kit, 62_000, version: 3)) == "409 stale_revision"
+  })
+}
+
+test "a pick that's repeated counts once, in an order or a change" {
+  with_server(() => {
+    ann = ann_with_estimate()
+    ordering = json.object().put("revision", 1).put("picks", "{foil_kit} foil gloss".words().list())
+    expect ann.post("/estimates/1/job", ordering.finish()).status() == 201
+    expect version_in(ann.get("/jobs/1")) == as_ordered
+
+    changing = json.object()
+      .put("version", 1)
+      .put("revision", 1)
+      .put("picks", "{plain_kit} {plain_kit}".words().list())
+      .put("owed_cents", 62_000)
+    changed = ann.post("/jobs/1/changes", changing.finish())
+    expect changed.status() == 201
+    expect version_in(changed) == "2 open: 12 lines, total 62000, owed 62000, difference -14500"
   })
 }
 

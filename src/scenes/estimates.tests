@@ -5,7 +5,7 @@ import server/scenarios { Reply }
 import server/test_db
 import ../main { with_server }
 import ../samples { dearer_die, folders_json }
-import ../scene { add_estimate, admin, ann_with_estimate, join, revise }
+import ../scene { add_estimate, admin, ann_with_estimate, code_of, join, revise }
 
 with scenarios
 with Keys, KeyChecks = scene.fake_keys()
@@ -67,12 +67,41 @@ test "an edit adds a revision, and keeps the last" {
   })
 }
 
+test "a stale edit is refused before its offer is checked" {
+  with_server(() => {
+    _ = ann_with_estimate()
+    expect revise(1, 1, dearer_die).status() == 200
+    mistaken = folders_json.replace(`"key": "ink"`, `"key": "die"`)
+
+    stale = revise(1, 1, mistaken)
+    expect stale.status() == 409
+    expect stale.body == `{"error":"The estimate is at revision 2.","code":"stale_revision"}`
+
+    invalid = revise(1, 2, mistaken)
+    expect code_of(invalid) == "422 invalid_offer"
+    expect invalid.int_at("problems.size") == 1 and invalid.text_at("problems.0.field") == "die"
+  })
+}
+
 // ## Names, titles and keys
 
 // Returns the fields that a 400 names.
 fn bad_fields(reply: Reply) -> List<Text> {
   expect reply.status() == 400
   List.filled_by(Size(reply.int_at("problems.size")), at => reply.text_at("problems.{at}.field"))
+}
+
+test "a title has at most 200 characters, and a key 64" {
+  with_server(() => {
+    (ann_id, _) = join("ann", :customer)
+    expect add_estimate(ann_id, title: "é".repeat(200)).status() == 201
+    expect bad_fields(add_estimate(ann_id, title: "é".repeat(201))) == ["title"]
+
+    longest = folders_json.replace(`"die"`, json.quote("d".repeat(64)))
+    too_long = folders_json.replace(`"die"`, json.quote("d".repeat(65)))
+    expect add_estimate(ann_id, longest).status() == 201
+    expect bad_fields(add_estimate(ann_id, too_long)) == ["offer.setups[0].key"]
+  })
 }
 
 test "a NUL in a name or a title is refused by its field, and nothing is saved" {

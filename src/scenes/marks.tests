@@ -1,7 +1,9 @@
 // Staff mark a job's progress, and take marks back.
+import json
 import keys { KeyChecks }
 import server/scenarios
 import ../main { with_server }
+import ../offer
 import ../samples { foil_kit, folders_json, plain_kit }
 import ../scene {
   add_estimate, admin, ann_with_job, as_ordered, bill_in, cancel, change, code_of, join, keyed,
@@ -30,6 +32,25 @@ test "marks add up, in order of key, and add no version" {
     job = ann.get("/jobs/1")
     expect marks_in(job) == all and version_in(job) == as_ordered
     expect ann.get("/jobs/1/versions/1").body == first
+  })
+}
+
+test "marks and unused setups are sorted by the bytes of their keys" {
+  with_server(() => {
+    (ann_id, ann) = join("ann", :customer)
+    keys: List<offer.RecordKey> = ["ab", "a_b", "a1", "a-b"]
+    var offered = samples.folders()
+    offered.setups =
+      keys.map(key => offer.Setup { key, name: key, cents: 100, needed_by: ["folder"] })
+    expect add_estimate(ann_id, json.encode(offered)).status() == 201
+    expect order(ann, foil_kit).int_at("total_cents") == 54_400
+
+    sorted = "a-b 100, a1 100, a_b 100, ab 100"
+    expect marks_in(mark(admin(), made: keys.join(" "))) == sorted
+    canceled = cancel(ann, 400)
+    expect canceled.status() == 201
+    expect version_in(canceled)
+      == "2 canceled: 0 lines, total 0, owed 400, difference -54000, {sorted}"
   })
 }
 

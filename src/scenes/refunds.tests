@@ -4,8 +4,8 @@ import server/scenarios
 import ../main { with_server }
 import ../samples { foil_kit, folders_json, plain_kit }
 import ../scene {
-  admin, ann_with_estimate, ann_with_job, cancel, change, code_of, db_refusal, join, mark, marks_in,
-  order, preview, revise, tallies, unmark, version_in,
+  add_estimate, admin, ann_with_estimate, ann_with_job, cancel, change, code_of, db_refusal, join,
+  mark, marks_in, order, preview, revise, tallies, unmark, version_in,
 }
 
 with scenarios
@@ -107,5 +107,26 @@ test "taking back the mark of an unused setup that's free adds no version" {
     expect version_in(ann.get("/jobs/1")) == changed
     expect version_in(cancel(ann, 0, version: 2))
       == "3 canceled: 0 lines, total 0, owed 0, difference -62000"
+  })
+}
+
+test "a refund lists a free setup that's still marked, and the next doesn't once its mark has gone" {
+  with_server(() => {
+    (ann_id, ann) = join("ann", :customer)
+    expect add_estimate(ann_id, folders_json.replace("7500", "0")).status() == 201
+    expect order(ann, foil_kit).status() == 201
+    expect mark(admin(), made: "die ink block").status() == 200
+    expect cancel(ann, 15_000).status() == 201
+
+    expect unmark(admin(), made: "die", version: 2).status() == 200
+    refunded = "3 canceled: 0 lines, total 0, owed 5000, difference -10000, block 0, ink 5000"
+    expect version_in(ann.get("/jobs/1")) == refunded
+
+    expect marks_in(unmark(admin(), made: "block", version: 3)) == "ink 5000"
+    expect version_in(ann.get("/jobs/1")) == refunded
+
+    expect marks_in(unmark(admin(), made: "ink", version: 3)) == ""
+    expect version_in(ann.get("/jobs/1"))
+      == "4 canceled: 0 lines, total 0, owed 0, difference -5000"
   })
 }

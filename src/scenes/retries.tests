@@ -6,10 +6,10 @@ import server/scenarios { Reply, TestClient }
 import ../main { with_server }
 import ../offer_check { check }
 import ../planning
-import ../samples { bigger_kit, dearer_die, fancy_kit, foil_kit, plain_kit }
+import ../samples { bigger_kit, dearer_die, fancy_kit, foil_kit, plain_kit, rekeyed_die }
 import ../scene {
-  admin, ann_with_estimate, ann_with_job, as_ordered, cancel, change, code_of, is_same, join, keyed,
-  lines_in, mark, marks_in, order, revise, unmark, version_in,
+  add_estimate, admin, ann_with_estimate, ann_with_job, as_ordered, cancel, change, code_of,
+  is_same, join, keyed, lines_in, mark, marks_in, order, revise, unmark, version_in,
 }
 
 with scenarios
@@ -28,6 +28,25 @@ test "a change that's sent again is stale, unless it's a retry" {
     retried = change(retrying, bigger_kit, 98_500)
     expect retried.status() == 201 and retried.body == first.body
     expect ann.get("/jobs/1").int_at("version") == 3
+  })
+}
+
+test "the retry of an estimate or an edit gets the first reply, and each account has its own keys" {
+  with_server(() => {
+    (ann_id, ann) = join("ann", :customer)
+    (_, eve) = join("eve", :estimator)
+    added = add_estimate(ann_id, by: keyed(eve, "a"))
+    expect added.status() == 201 and added.int_at("id") == 1
+    expect is_same(add_estimate(ann_id, by: keyed(eve, "a")), added)
+    expect code_of(add_estimate(ann_id, title: "Other", by: keyed(eve, "a"))) == "409 key_reused"
+
+    another = add_estimate(ann_id, by: keyed(join("max", :manager).1, "a"))
+    expect another.status() == 201 and another.int_at("id") == 2
+
+    edited = revise(1, 1, dearer_die, by: keyed(eve, "b"))
+    expect edited.status() == 200 and edited.int_at("revision") == 2
+    expect is_same(revise(1, 1, dearer_die, by: keyed(eve, "b")), edited)
+    expect ann.get("/estimates/1").int_at("revision") == 2
   })
 }
 
@@ -63,6 +82,25 @@ test "the retry of a refused cancellation or change is refused, though a new one
     expect mark(admin(), made: "block").status() == 200
     expect is_same(change(keyed(ann, "d"), plain_kit, 69_500), changing)
     expect change(keyed(ann, "new"), plain_kit, 69_500).status() == 201
+  })
+}
+
+test "the retry of a change that was refused for a changed key is refused once the mark has gone" {
+  with_server(() => {
+    ann = ann_with_job()
+    expect mark(admin(), made: "die").status() == 200
+    expect revise(1, 1, rekeyed_die).status() == 200
+    first = change(keyed(ann, "k"), foil_kit, 76_500, revision: 2)
+    expect first.status() == 409
+    expect first.body
+      == `{"error":"The setup die has been made, and this revision would charge for its name `
+        + `under another key.","code":"setup_rekeyed"}`
+
+    expect unmark(admin(), made: "die").status() == 200
+    expect is_same(change(keyed(ann, "k"), foil_kit, 76_500, revision: 2), first)
+    changed = change(keyed(ann, "new"), foil_kit, 76_500, revision: 2)
+    expect changed.status() == 201
+    expect version_in(changed) == "2 open: 15 lines, total 76500, owed 76500, difference 0"
   })
 }
 
