@@ -2,19 +2,17 @@
 // adds a version, once they've agreed to what it owes.
 import json { Json }
 import server/db { Tx }
-import server/http { Created, MaybeStaff }
+import server/http { MaybeStaff }
 import server/row
 import server/verbs { Verbs }
 import ./access { Buyer, Customer, Login, Reach }
 import ./billing { Bill }
 import ./errors
 import ./estimates { Estimate, Revision }
-import ./jobs { Heading, Version, VersionView }
+import ./jobs { Heading, Version }
 import ./marks
 import ./offer { RecordKey, Setup }
-import ./ordering
 import ./planning { Line }
-import ./progress
 import ./retries { Kept, Outcome }
 
 pub fn add_routes(edit router: http.Router<Login>) {
@@ -30,10 +28,10 @@ data Proposal is Json { version: Int, revision: Int, picks: List<RecordKey> }
 
 fn preview(user: MaybeStaff<Login>, edit tx: Tx, id: Int, proposal: Proposal) -> Bill {
   reach = access.reach(user)
-  latest = jobs.version_seen(edit tx, reach, id, proposal.version)
+  latest = jobs.open_version_seen(edit tx, reach, id, proposal.version)
   estimate = row.required(tx.find<Estimate>(reach.estimates(), latest.estimate_id))
   revision = usable_revision(edit tx, reach, estimate, latest, proposal.revision)
-  lines = ordering.plan(revision, proposal.picks)
+  lines = revision.lines_for(proposal.picks)
   next_bill(edit tx, reach, latest, revision.offer.value.setups, lines)
 }
 
@@ -91,7 +89,7 @@ fn change_job(buyer: Buyer, edit tx: Tx, id: Int, change: Change) -> Added {
   // The customer doesn't pay again for a made setup whose key that revision has changed.
   claim before jobs.add_version(_, _, heading, bill) {
     any estimates.find_revision(_, _, _, _) returned some(seen) {
-      any progress.find_marks(_, _, job_id) returned found {
+      any jobs.find_marks(_, _, job_id) returned found {
         job_id == heading.id and marks.rekeys_nothing(found, seen.offer.value.setups, bill.lines)
       }
     }
@@ -99,9 +97,9 @@ fn change_job(buyer: Buyer, edit tx: Tx, id: Int, change: Change) -> Added {
 
   reach = buyer.reach()
   estimate = jobs.lock(edit tx, reach, buyer.estimates_to_lock(), id)
-  latest = jobs.version_seen(edit tx, reach, id, change.version)
+  latest = jobs.open_version_seen(edit tx, reach, id, change.version)
   revision = usable_revision(edit tx, reach, estimate, latest, change.revision)
-  lines = ordering.plan(revision, change.picks)
+  lines = revision.lines_for(change.picks)
   bill = next_bill(edit tx, reach, latest, revision.offer.value.setups, lines)
   heading = Heading { ..latest.next_heading(), revision: change.revision, title: revision.title }
 
@@ -135,7 +133,7 @@ fn cancel_job(buyer: Buyer, edit tx: Tx, id: Int, cancellation: Cancellation) ->
 
   reach = buyer.reach()
   _ = jobs.lock(edit tx, reach, buyer.estimates_to_lock(), id)
-  latest = jobs.version_seen(edit tx, reach, id, cancellation.version)
+  latest = jobs.open_version_seen(edit tx, reach, id, cancellation.version)
   bill = next_bill(edit tx, reach, latest, [], [])
   heading = Heading { ..latest.next_heading(), status: :canceled }
   add_if_agreed(edit tx, buyer, heading, bill, cancellation.owed_cents)
@@ -172,7 +170,7 @@ fn next_bill(
 
   // It pays for what the job's marks say was made, and keeps what they say was started.
   claim if succeeds {
-    any progress.find_marks(_, _, id) returned found {
+    any jobs.find_marks(_, _, id) returned found {
       id == latest.id
         and billing.charges(result, found.made)
         and any jobs.find_lines(_, _, version) returned earlier {
@@ -181,7 +179,7 @@ fn next_bill(
     }
   }
 
-  marked = progress.find_marks(edit tx, reach, latest.id)
+  marked = jobs.find_marks(edit tx, reach, latest.id)
   before = jobs.find_lines(edit tx, reach, latest)
   if marked.altered_piece(before, lines) is some(piece) { fail errors.piece_started(piece) }
   if marked.rekeyed_setup(offered, lines) is some(setup) { fail errors.setup_rekeyed(setup) }

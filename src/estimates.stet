@@ -11,8 +11,9 @@ import server/row
 import server/verbs { Verbs }
 import ./access { Author, Login, Reach }
 import ./errors
-import ./offer { Name, Offer }
+import ./offer { Name, Offer, RecordKey }
 import ./offer_check { CheckedOffer }
+import ./planning { Line }
 
 pub fn add_routes(edit router: http.Router<Login>) {
   router.with(http.Options { max_body: 4 << 20, cpu: 2s }, group => {
@@ -37,6 +38,14 @@ pub fn find_revision(edit tx: Tx, reach: Reach, id: Int, number: Int) -> Revisio
     select title, author_id, created_at, offer from {reach.revisions()}
     where estimate_id = {id} and number = {number}
     """)
+}
+
+// Returns the lines that an order or a change would get for these picks, or refuses them.
+pub fn Revision.lines_for(self, picks: [RecordKey]) -> List<Line> {
+  checked = offer_check.recheck(@offer.value) else panic("a saved offer has been checked")
+  planning.plan(checked, Set.of(picks)) catch invalid {
+    fail errors.invalid_picks(invalid.problems)
+  }
 }
 
 // ## Writing

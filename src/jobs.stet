@@ -14,8 +14,8 @@ import ./billing { Bill, MadeSetup }
 import ./errors
 import ./estimates { Estimate }
 import ./marks { Marks }
+import ./offer { RecordKey }
 import ./planning { Line }
-import ./progress
 
 pub fn add_routes(edit router: http.Router<Login>) {
   router.with(http.Options { cpu: 2s }, group => {
@@ -190,20 +190,29 @@ pub fn find_lines(edit tx: Tx, reach: Reach, version: Version) -> List<Line> {
   line_rows(edit tx, reach, version).map(each => each.line)
 }
 
-// Returns a job's latest version, which has to be open, and the one that the caller saw.
-pub fn version_seen(edit tx: Tx, reach: Reach, id: Int, number: Int) -> Version {
+// They're sorted here, since a database's own order may ignore `-` and `_`.
+pub fn find_marks(edit tx: Tx, reach: Reach, id: Int) -> Marks {
+  started = tx.all<RecordKey>("select key from {reach.started_pieces()} where job_id = {id}")
+  made = tx.all<MadeSetup>("select * from {reach.made_setups()} where job_id = {id}")
+  Marks { started: started.sorted(), made: made.sorted_by(setup => setup.key[..]) }
+}
+
+// ## The version that a post is for
+
+// `seen` is the number that the caller sent, and this is the job's latest version.
+pub fn Version.refuse_if_stale(self, seen: Int) {
+  if seen != @version { fail errors.stale_version(@version) }
+}
+
+// Returns a job's latest version, unless it's canceled or isn't the one that the caller saw.
+pub fn open_version_seen(edit tx: Tx, reach: Reach, id: Int, seen: Int) -> Version {
   latest = error.found(find_latest(edit tx, reach, id))
   if latest.status == :canceled { fail errors.canceled() }
-  if number != latest.version { fail errors.stale_version(latest.version) }
+  latest.refuse_if_stale(seen)
   latest
 }
 
-// The same, for a job that may have been canceled.
-pub fn any_version_seen(edit tx: Tx, reach: Reach, id: Int, number: Int) -> Version {
-  latest = error.found(find_latest(edit tx, reach, id))
-  if number != latest.version { fail errors.stale_version(latest.version) }
-  latest
-}
+// ## Showing
 
 data Filter is http.Query { estimate_id: Int? = none }
 
@@ -231,7 +240,7 @@ fn show_job(user: MaybeStaff<Login>, edit tx: Tx, id: Int) -> JobView {
   latest = error.found(find_latest(edit tx, reach, id))
   JobView {
     latest: format.Flat(with_lines(edit tx, reach, latest)),
-    marks: format.Flat(progress.find_marks(edit tx, reach, id)),
+    marks: format.Flat(find_marks(edit tx, reach, id)),
   }
 }
 

@@ -24,7 +24,7 @@ import ./offer_check
 // Every offer is saved by one function, which only takes one that has passed the whole check.
 claim never uses access.Author.revisions_to_add except [estimates.add_revision]
 claim never uses estimates.add_revision except [estimates.add_estimate, estimates.revise]
-claim never uses offer_check.recheck except [ordering.plan]
+claim never uses offer_check.recheck except [estimates.Revision.lines_for]
 
 // So that its claims cover every job, only one handler saves them.
 claim never uses jobs.add except [ordering.place_order]

@@ -10,7 +10,6 @@ import ./errors
 import ./estimates { Estimate, Revision }
 import ./jobs
 import ./offer { RecordKey }
-import ./offer_check
 import ./planning { Line }
 import ./rejections
 
@@ -29,7 +28,7 @@ data Preview is Json { total_cents: Int, lines: List<Line> }
 fn preview(user: MaybeStaff<Login>, edit tx: Tx, id: Int, order: Order) -> Preview {
   reach = access.reach(user)
   estimate = error.found(tx.find<Estimate>(reach.estimates(), id))
-  lines = plan(revision_seen(edit tx, reach, estimate, order), order.picks)
+  lines = revision_seen(edit tx, reach, estimate, order).lines_for(order.picks)
   Preview { total_cents: planning.total_cents(lines), lines }
 }
 
@@ -65,7 +64,7 @@ fn place_order(customer: Customer, edit tx: Tx, id: Int, order: Order) -> Create
   }
 
   revision = revision_seen(edit tx, reach, estimate, order)
-  lines = plan(revision, order.picks)
+  lines = revision.lines_for(order.picks)
   job_id = jobs.add(edit tx, buyer, estimate, revision.title, lines)
   rejections.record(edit tx, buyer, job_id, revision.offer.value, Set.of(order.picks))
   Created(Placed { id: job_id, total_cents: planning.total_cents(lines) })
@@ -74,11 +73,4 @@ fn place_order(customer: Customer, edit tx: Tx, id: Int, order: Order) -> Create
 fn revision_seen(edit tx: Tx, reach: Reach, estimate: Estimate, order: Order) -> Revision {
   if order.revision != estimate.revision { fail errors.stale_revision(estimate.revision) }
   row.required(estimates.find_revision(edit tx, reach, estimate.id, order.revision))
-}
-
-pub fn plan(revision: Revision, picks: [RecordKey]) -> List<Line> {
-  checked = offer_check.recheck(revision.offer.value) else panic("a saved offer has been checked")
-  planning.plan(checked, Set.of(picks)) catch invalid {
-    fail errors.invalid_picks(invalid.problems)
-  }
 }

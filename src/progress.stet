@@ -1,13 +1,13 @@
 // Staff mark a job's progress, and take back their mistakes. A mark belongs to the job and not to a
 // version, but taking one back refunds whatever was being charged because of it.
+import error
 import format
 import json { Json }
 import sql { Row }
 import server/db { Tx }
 import server/http { Staff }
 import server/verbs { Verbs }
-import ./access { Author, Login, Reach }
-import ./billing { MadeSetup }
+import ./access { Author, Login }
 import ./errors
 import ./jobs
 import ./marks { Marks }
@@ -19,13 +19,6 @@ pub fn add_routes(edit router: http.Router<Login>) {
     group.change_then("POST /jobs/:id/progress", post_marks, show_marks)
     group.change_then("POST /jobs/:id/unmark", post_unmarking, show_marks)
   })
-}
-
-// They're sorted here, since a database's own order may ignore `-` and `_`.
-pub fn find_marks(edit tx: Tx, reach: Reach, id: Int) -> Marks {
-  started = tx.all<RecordKey>("select key from {reach.started_pieces()} where job_id = {id}")
-  made = tx.all<MadeSetup>("select * from {reach.made_setups()} where job_id = {id}")
-  Marks { started: started.sorted(), made: made.sorted_by(setup => setup.key[..]) }
 }
 
 data Progress is Json { version: Int, started: List<RecordKey> = [], made: List<RecordKey> = [] }
@@ -45,7 +38,7 @@ fn to_keep(id: Int, take marked: Marks) -> KeptMarks {
 fn show_marks(staff: Staff<Login>, edit tx: Tx, outcome: Outcome<KeptMarks>) -> http.Response? {
   outcome.respond(kept => {
     id = kept.too_large_in else return http.json(200, json.encode(kept.marks.value))
-    http.json(200, json.encode(find_marks(edit tx, access.staff_reach(staff), id)))
+    http.json(200, json.encode(jobs.find_marks(edit tx, access.staff_reach(staff), id)))
   })
 }
 
@@ -65,9 +58,9 @@ fn mark_progress(author: Author, edit tx: Tx, id: Int, progress: Progress) -> Ma
 
   reach = author.reach()
   _ = jobs.lock(edit tx, reach, author.estimates_to_edit(), id)
-  latest = jobs.version_seen(edit tx, reach, id, progress.version)
+  latest = jobs.open_version_seen(edit tx, reach, id, progress.version)
   lines = jobs.find_lines(edit tx, reach, latest)
-  marked = find_marks(edit tx, reach, id)
+  marked = jobs.find_marks(edit tx, reach, id)
   new = marked.new_among(lines, progress.started, progress.made) catch invalid {
     fail errors.invalid_progress(invalid.problems)
   }
@@ -75,7 +68,7 @@ fn mark_progress(author: Author, edit tx: Tx, id: Int, progress: Progress) -> Ma
   pieces = new.started.map(key => StartedPiece { key })
   _ = tx.insert_all(author.started_pieces_to_add().under_parent(id), pieces)
   _ = tx.insert_all(author.made_setups_to_add().under_parent(id), new.made)
-  find_marks(edit tx, reach, id)
+  jobs.find_marks(edit tx, reach, id)
 }
 
 fn post_unmarking(
@@ -91,7 +84,7 @@ fn post_unmarking(
 fn unmark(author: Author, edit tx: Tx, id: Int, mistaken: Progress) -> Marks {
   // The job and its marks are read once it's locked.
   claim before jobs.find_latest(_, _, job_id) { job_id == id and jobs.lock(id: id) returned _ }
-  claim before find_marks(_, _, job_id) { job_id == id and jobs.lock(id: id) returned _ }
+  claim before jobs.find_marks(_, _, job_id) { job_id == id and jobs.lock(id: id) returned _ }
 
   // All of the marks that were named go, from this job, and no others.
   claim if succeeds { remove_marks returned _ }
@@ -102,7 +95,7 @@ fn unmark(author: Author, edit tx: Tx, id: Int, mistaken: Progress) -> Marks {
   // They've all passed the check, for the version that the caller saw.
   claim before remove_marks(_, _, _, started, made) {
     (any jobs.find_latest(_, _, _) returned some(seen) { seen.version == mistaken.version })
-      and any find_marks(_, _, _) returned found {
+      and any jobs.find_marks(_, _, _) returned found {
         Marks.check_removal(found, started, made) returned _
       }
   }
@@ -121,20 +114,21 @@ fn unmark(author: Author, edit tx: Tx, id: Int, mistaken: Progress) -> Marks {
     jobs.find_latest(id: id) returned some(refunded)
       and remove_marks returned _
       and after remove_marks(_, _, _, _, _) returned _ {
-        any find_marks(_, _, _) returned left { left.made == made }
+        any jobs.find_marks(_, _, _) returned left { left.made == made }
       }
   }
 
   reach = author.reach()
   _ = jobs.lock(edit tx, reach, author.estimates_to_edit(), id)
-  latest = jobs.any_version_seen(edit tx, reach, id, mistaken.version)
-  marked = find_marks(edit tx, reach, id)
+  latest = error.found(jobs.find_latest(edit tx, reach, id))  // It may be canceled.
+  latest.refuse_if_stale(mistaken.version)
+  marked = jobs.find_marks(edit tx, reach, id)
   marked.check_removal(mistaken.started, mistaken.made) catch invalid {
     fail errors.invalid_unmarking(invalid.problems)
   }
 
   remove_marks(edit tx, author, id, mistaken.started, mistaken.made)
-  remaining = find_marks(edit tx, reach, id)
+  remaining = jobs.find_marks(edit tx, reach, id)
   named = Set.of(mistaken.made)
   if latest.unused_setups.value.any(setup => setup.cents != 0 and named.has(setup.key)) {
     jobs.add_refund(edit tx, author, latest, remaining.made)
