@@ -10,8 +10,8 @@ import ./billing { Bill }
 import ./errors
 import ./estimates { Estimate, Revision }
 import ./jobs { Heading, Version }
-import ./marks
-import ./offer { RecordKey, Setup }
+import ./marks { Marks }
+import ./offer { RecordKey }
 import ./planning { Line }
 import ./retries { Kept, Outcome }
 
@@ -32,7 +32,7 @@ fn preview(user: MaybeStaff<Login>, edit tx: Tx, id: Int, proposal: Proposal) ->
   estimate = row.required(tx.find<Estimate>(reach.estimates(), latest.estimate_id))
   revision = usable_revision(edit tx, reach, estimate, latest, proposal.revision)
   lines = revision.lines_for(proposal.picks)
-  next_bill(edit tx, reach, latest, revision.offer.value.setups, lines)
+  check_and_bill_change(edit tx, reach, latest, revision, lines)
 }
 
 spec fn follows(heading: Heading, latest: Version, seen: Int) -> Bool {
@@ -57,7 +57,7 @@ fn change_job(buyer: Buyer, edit tx: Tx, id: Int, change: Change) -> Added {
   claim before jobs.add_version(_, _, heading, bill) {
     bill.owed_cents == change.owed_cents
       and heading.status == :open
-      and any next_bill(_, _, latest, _, _) returned billed {
+      and any check_and_bill_change(_, _, latest, _, _) returned billed {
         billed == bill
           and follows(heading, latest, change.version)
           and jobs.find_latest(id: id) returned some(latest)
@@ -100,7 +100,7 @@ fn change_job(buyer: Buyer, edit tx: Tx, id: Int, change: Change) -> Added {
   latest = jobs.open_version_seen(edit tx, reach, id, change.version)
   revision = usable_revision(edit tx, reach, estimate, latest, change.revision)
   lines = revision.lines_for(change.picks)
-  bill = next_bill(edit tx, reach, latest, revision.offer.value.setups, lines)
+  bill = check_and_bill_change(edit tx, reach, latest, revision, lines)
   heading = Heading { ..latest.next_heading(), revision: change.revision, title: revision.title }
 
   add_if_agreed(edit tx, buyer, heading, bill, change.owed_cents)
@@ -124,7 +124,7 @@ fn cancel_job(buyer: Buyer, edit tx: Tx, id: Int, cancellation: Cancellation) ->
     bill.owed_cents == cancellation.owed_cents
       and bill.lines.is_empty()
       and heading.status == :canceled
-      and any next_bill(_, _, latest, _, _) returned billed {
+      and any check_and_bill_cancellation(_, _, latest) returned billed {
         billed == bill
           and follows(heading, latest, cancellation.version)
           and jobs.find_latest(id: id) returned some(latest)
@@ -134,7 +134,7 @@ fn cancel_job(buyer: Buyer, edit tx: Tx, id: Int, cancellation: Cancellation) ->
   reach = buyer.reach()
   _ = jobs.lock(edit tx, reach, buyer.estimates_to_lock(), id)
   latest = jobs.open_version_seen(edit tx, reach, id, cancellation.version)
-  bill = next_bill(edit tx, reach, latest, [], [])
+  bill = check_and_bill_cancellation(edit tx, reach, latest)
   heading = Heading { ..latest.next_heading(), status: :canceled }
   add_if_agreed(edit tx, buyer, heading, bill, cancellation.owed_cents)
 }
@@ -154,36 +154,57 @@ fn usable_revision(
   row.required(estimates.find_revision(edit tx, reach, estimate.id, number))
 }
 
-// Returns what the job would owe if its next version had these lines, from a revision that offers
-// these setups.
-fn next_bill(
+// Whether the bill follows on from `latest`, pays for what's marked made and keeps what's marked
+// started. `earlier` are the lines of `latest`.
+spec fn honors_marks(bill: Bill, latest: Version, earlier: [Line], marked: Marks) -> Bool {
+  latest.owed_cents + bill.difference_cents == bill.owed_cents
+    and billing.charges(bill, marked.made)
+    and marks.keeps_started(marked, earlier, bill.lines)
+}
+
+// Refuses lines from this revision that would alter a started piece, or charge for a made setup
+// under a new key. Otherwise it returns what the job would owe with them.
+fn check_and_bill_change(
   edit tx: Tx,
   reach: Reach,
   latest: Version,
-  offered: [Setup],
+  revision: Revision,
   take lines: List<Line>,
 ) -> Bill {
   claim if succeeds { result.lines == old lines }
   claim if succeeds {
-    latest.owed_cents + result.difference_cents == result.owed_cents
-  }
-
-  // It pays for what the job's marks say was made, and keeps what they say was started.
-  claim if succeeds {
     any jobs.find_marks(_, _, id) returned found {
-      id == latest.id
-        and billing.charges(result, found.made)
-        and any jobs.find_lines(_, _, version) returned earlier {
-          version == latest and marks.keeps_started(found, earlier, result.lines)
-        }
+      id == latest.id and any jobs.find_lines(_, _, version) returned earlier {
+        version == latest and honors_marks(result, latest, earlier, found)
+      }
     }
   }
 
   marked = jobs.find_marks(edit tx, reach, latest.id)
   before = jobs.find_lines(edit tx, reach, latest)
   if marked.altered_piece(before, lines) is some(piece) { fail errors.piece_started(piece) }
-  if marked.rekeyed_setup(offered, lines) is some(setup) { fail errors.setup_rekeyed(setup) }
+  if marked.rekeyed_setup(revision.offer.value.setups, lines) is some(setup) {
+    fail errors.setup_rekeyed(setup)
+  }
+
   billing.bill(lines, marked.made, latest.owed_cents)
+}
+
+// Refuses to drop a started piece. Otherwise it returns what the job would owe with no lines.
+fn check_and_bill_cancellation(edit tx: Tx, reach: Reach, latest: Version) -> Bill {
+  claim if succeeds { result.lines.is_empty() }
+  claim if succeeds {
+    any jobs.find_marks(_, _, id) returned found {
+      id == latest.id and any jobs.find_lines(_, _, version) returned earlier {
+        version == latest and honors_marks(result, latest, earlier, found)
+      }
+    }
+  }
+
+  marked = jobs.find_marks(edit tx, reach, latest.id)
+  before = jobs.find_lines(edit tx, reach, latest)
+  if marked.altered_piece(before, after: []) is some(piece) { fail errors.piece_started(piece) }
+  billing.bill(lines: [], made: marked.made, owed_before: latest.owed_cents)
 }
 
 // A version can be too large to keep as the reply to a retry. It never changes, so this is kept,
