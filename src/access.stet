@@ -271,19 +271,19 @@ pub fn Reach.made_setups(self) -> sql.Rows<MadeSetups> {
   MadeSetups.under(@job_parents()).readable()
 }
 
-pub fn Author.started_pieces_to_add(self) -> sql.Writable<StartedPieces, sql.Children> {
+pub fn Author.started_pieces_to_mark(self) -> sql.Writable<StartedPieces, sql.Children> {
   StartedPieces.under(@reach().job_parents()).writable()
 }
 
-pub fn Author.made_setups_to_add(self) -> sql.Writable<MadeSetups, sql.Children> {
+pub fn Author.made_setups_to_mark(self) -> sql.Writable<MadeSetups, sql.Children> {
   MadeSetups.under(@reach().job_parents()).writable()
 }
 
-pub fn Author.started_pieces_to_remove(self) -> sql.Writable<StartedPieces, sql.Children> {
+pub fn Author.started_pieces_to_unmark(self) -> sql.Writable<StartedPieces, sql.Children> {
   StartedPieces.under(@reach().job_parents()).writable()
 }
 
-pub fn Author.made_setups_to_remove(self) -> sql.Writable<MadeSetups, sql.Children> {
+pub fn Author.made_setups_to_unmark(self) -> sql.Writable<MadeSetups, sql.Children> {
   MadeSetups.under(@reach().job_parents()).writable()
 }
 

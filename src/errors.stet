@@ -33,14 +33,14 @@ pub fn invalid_picks(problems: [Problem]) -> Error {
   )
 }
 
-pub fn invalid_progress(problems: [Problem]) -> Error {
+pub fn invalid_mark(problems: [Problem]) -> Error {
   error.with_problems(
     error.new(422, "That can't be marked.", code: "invalid_progress"),
     first_of(problems),
   )
 }
 
-pub fn invalid_unmarking(problems: [Problem]) -> Error {
+pub fn invalid_unmark(problems: [Problem]) -> Error {
   error.with_problems(
     error.new(422, "That can't be taken back.", code: "invalid_progress"),
     first_of(problems),

@@ -44,11 +44,11 @@ claim never uses jobs.add_version except [
 ]
 
 claim never uses jobs.add_refund except [progress.unmark]
-claim never uses access.Author.started_pieces_to_add except [progress.mark_progress]
-claim never uses access.Author.made_setups_to_add except [progress.mark_progress]
-claim never uses access.Author.started_pieces_to_remove except [progress.remove_marks]
-claim never uses access.Author.made_setups_to_remove except [progress.remove_marks]
-claim never uses progress.remove_marks except [progress.unmark]
+claim never uses access.Author.started_pieces_to_mark except [progress.mark]
+claim never uses access.Author.made_setups_to_mark except [progress.mark]
+claim never uses access.Author.started_pieces_to_unmark except [progress.save_unmark]
+claim never uses access.Author.made_setups_to_unmark except [progress.save_unmark]
+claim never uses progress.save_unmark except [progress.unmark]
 
 fn add_routes(edit router: http.Router<Login>) {
   accounts.add_routes(edit router)

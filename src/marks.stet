@@ -9,7 +9,7 @@ import ./setups
 pub data Marks { started: List<RecordKey>, made: List<MadeSetup> }
 pub Marks is Json
 
-pub data InvalidProgress { problems: List<Problem> }
+pub data InvalidKeys { problems: List<Problem> }
 
 // ## The rules
 
@@ -53,6 +53,24 @@ pub spec fn rekeys_nothing(marks: Marks, offered: [Setup], lines: [Line]) -> Boo
   every setup in marks.made { not is_rekeyed(setup, marks, offered, lines) }
 }
 
+// ## Keys that a request names
+
+// Each key is returned once.
+fn keys_not_in(keys: [RecordKey], others: [RecordKey]) -> List<RecordKey> {
+  claim every key: RecordKey { result.has(key) == (keys.has(key) and not others.has(key)) }
+
+  Set.of(keys).difference(Set.of(others)).keys()
+}
+
+fn keys_with_no_line(keys: [RecordKey], lines: [Line], kind: LineKind) -> List<RecordKey> {
+  sources = planning.sources(lines, kind)
+  keys.filter(key => not sources.has(key))
+}
+
+fn problems_with(keys: [RecordKey], reason: Literal) -> List<Problem> {
+  keys.map(key => Problem { field: key, reason: "{reason}" })
+}
+
 // ## Marking
 
 // Returns the marks that these keys add. `lines` are those of the job's latest version.
@@ -73,28 +91,16 @@ pub fn Marks.new_among(self, lines: [Line], started: [RecordKey], made: [RecordK
     every setup in result.made { setup.cents == setups.charged(lines, setup.key) }
   }
 
-  piece_keys = unmarked(started, @started)
-  setup_keys = unmarked(made, @made.map(setup => setup.key))
-  problems = missing(piece_keys, lines, :piece) + missing(setup_keys, lines, :setup)
-  if not problems.is_empty() { fail InvalidProgress { problems } }
+  piece_keys = keys_not_in(started, @started)
+  setup_keys = keys_not_in(made, @made.map(setup => setup.key))
+  problems = problems_with(keys_with_no_line(piece_keys, lines, :piece), "isn't a piece of the job")
+    + problems_with(keys_with_no_line(setup_keys, lines, :setup), "isn't a setup of the job")
+  if not problems.is_empty() { fail InvalidKeys { problems } }
 
   new = Marks { started: piece_keys, made: setup_keys.map(key => made_setup(lines, key)) }
   prove every at in 0..setup_keys.size { new.made[at].key == setup_keys[at] }
   prove every key: RecordKey { is_made(new, key) == setup_keys.has(key) }
   new
-}
-
-fn unmarked(keys: [RecordKey], marked: [RecordKey]) -> List<RecordKey> {
-  claim every key: RecordKey { result.has(key) == (keys.has(key) and not marked.has(key)) }
-
-  Set.of(keys).difference(Set.of(marked)).keys()
-}
-
-fn missing(keys: [RecordKey], lines: [Line], kind: LineKind) -> List<Problem> {
-  sources = planning.sources(lines, kind)
-  keys
-    .filter(key => not sources.has(key))
-    .map(key => Problem { field: key, reason: "isn't a {kind} of the job" })
 }
 
 fn made_setup(lines: [Line], key: RecordKey) -> MadeSetup {
@@ -104,20 +110,16 @@ fn made_setup(lines: [Line], key: RecordKey) -> MadeSetup {
   MadeSetup { key, name: portions[0].name, cents: planning.total_cents(portions) }
 }
 
-// ## Taking marks back
+// ## Unmarking
 
 // Fails unless each of these keys has that mark.
-pub fn Marks.check_removal(self, started: [RecordKey], made: [RecordKey]) {
+pub fn Marks.check_unmark(self, started: [RecordKey], made: [RecordKey]) {
   claim succeeds
     == ((every key in started { @started.has(key) }) and every key in made { is_made(self, key) })
 
-  problems = problems_with(unmarked(started, @started), "isn't marked as started")
-    + problems_with(unmarked(made, @made.map(setup => setup.key)), "isn't marked as made")
-  if not problems.is_empty() { fail InvalidProgress { problems } }
-}
-
-fn problems_with(keys: [RecordKey], reason: Literal) -> List<Problem> {
-  keys.map(key => Problem { field: key, reason: "{reason}" })
+  problems = problems_with(keys_not_in(started, @started), "isn't marked as started")
+    + problems_with(keys_not_in(made, @made.map(setup => setup.key)), "isn't marked as made")
+  if not problems.is_empty() { fail InvalidKeys { problems } }
 }
 
 // ## Made setups

@@ -56,7 +56,7 @@ test "a made setup is rekeyed if its key is no setup's, and an unmade one has ex
 // The keys that can't be taken back from a job whose folder is started and whose die is made.
 fn refused_among(started: [RecordKey], made: [RecordKey]) -> Text {
   marks = Marks { started: ["folder"], made: [MadeSetup { key: "die", name: "Die", cents: 900 }] }
-  marks.check_removal(started, made) catch invalid {
+  marks.check_unmark(started, made) catch invalid {
     return invalid.problems.map(problem => problem.field).join(" ")
   }
 

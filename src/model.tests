@@ -158,7 +158,7 @@ fn lines_from(lines: [Line], kind: planning.LineKind, key: Str) -> List<Line> {
 }
 
 // It's none if a key can't be marked.
-pub fn Job.marked(self, started: [Text], made: [Text]) -> Job? {
+pub fn Job.after_mark(self, started: [Text], made: [Text]) -> Job? {
   var next = copy self
   for key in started {
     if next.started.has(key) { continue }
@@ -179,7 +179,7 @@ pub fn Job.marked(self, started: [Text], made: [Text]) -> Job? {
 }
 
 // It's none if a key doesn't have that mark. If less is then owed, a new version says so.
-pub fn Job.unmarked(self, started: [Text], made: [Text]) -> Job? {
+pub fn Job.after_unmark(self, started: [Text], made: [Text]) -> Job? {
   if started.any(key => not @started.has(key)) { return none }
   if made.any(key => not @made.any(setup => setup.key == key)) { return none }
 

@@ -1,5 +1,5 @@
-// Staff mark a job's progress, and take back their mistakes. A mark belongs to the job and not to a
-// version, but taking one back refunds whatever was being charged because of it.
+// Staff mark a job's progress, and unmark it to take back a mistake. A mark belongs to the job and
+// not to a version, but an unmark refunds whatever was being charged because of it.
 import error
 import format
 import json { Json }
@@ -21,7 +21,8 @@ pub fn add_routes(edit router: http.Router<Login>) {
   })
 }
 
-data Progress is Json { version: Int, started: List<RecordKey> = [], made: List<RecordKey> = [] }
+// The body of a mark or an unmark. `version` is the one that the caller saw.
+data MarkKeys is Json { version: Int, started: List<RecordKey> = [], made: List<RecordKey> = [] }
 data StartedPiece is Row { key: RecordKey }
 
 // A retry shows the marks as they were, unless that's more than the library keeps, which is 1 MiB.
@@ -42,61 +43,56 @@ fn show_marks(staff: Staff<Login>, edit tx: Tx, outcome: Outcome<KeptMarks>) -> 
   })
 }
 
-fn post_marks(staff: Staff<Login>, edit tx: Tx, id: Int, progress: Progress) -> Kept<KeptMarks> {
+fn post_marks(staff: Staff<Login>, edit tx: Tx, id: Int, keys: MarkKeys) -> Kept<KeptMarks> {
   author = Author(edit tx, staff)
-  retries.keep(edit tx, nested => to_keep(id, mark_progress(author, edit nested, id, progress)))
+  retries.keep(edit tx, nested => to_keep(id, mark(author, edit nested, id, keys)))
 }
 
-fn mark_progress(author: Author, edit tx: Tx, id: Int, progress: Progress) -> Marks {
+fn mark(author: Author, edit tx: Tx, id: Int, keys: MarkKeys) -> Marks {
   // Marks take the lock that a change does, and are for the open version that the caller saw.
   claim before jobs.find_latest(_, _, job_id) { job_id == id and jobs.lock(id: id) returned _ }
   claim before Tx.insert_all(_, _, _, _) {
     any jobs.find_latest(_, _, _) returned some(seen) {
-      seen.status == :open and seen.version == progress.version
+      seen.status == :open and seen.version == keys.version
     }
   }
 
   reach = author.reach()
   _ = jobs.lock(edit tx, reach, author.estimates_to_edit(), id)
-  latest = jobs.open_version_seen(edit tx, reach, id, progress.version)
+  latest = jobs.open_version_seen(edit tx, reach, id, keys.version)
   lines = jobs.find_lines(edit tx, reach, latest)
   marked = jobs.find_marks(edit tx, reach, id)
-  new = marked.new_among(lines, progress.started, progress.made) catch invalid {
-    fail errors.invalid_progress(invalid.problems)
+  new = marked.new_among(lines, keys.started, keys.made) catch invalid {
+    fail errors.invalid_mark(invalid.problems)
   }
 
   pieces = new.started.map(key => StartedPiece { key })
-  _ = tx.insert_all(author.started_pieces_to_add().under_parent(id), pieces)
-  _ = tx.insert_all(author.made_setups_to_add().under_parent(id), new.made)
+  _ = tx.insert_all(author.started_pieces_to_mark().under_parent(id), pieces)
+  _ = tx.insert_all(author.made_setups_to_mark().under_parent(id), new.made)
   jobs.find_marks(edit tx, reach, id)
 }
 
-fn post_unmarking(
-  staff: Staff<Login>,
-  edit tx: Tx,
-  id: Int,
-  mistaken: Progress,
-) -> Kept<KeptMarks> {
+fn post_unmarking(staff: Staff<Login>, edit tx: Tx, id: Int, keys: MarkKeys) -> Kept<KeptMarks> {
   author = Author(edit tx, staff)
-  retries.keep(edit tx, nested => to_keep(id, unmark(author, edit nested, id, mistaken)))
+  retries.keep(edit tx, nested => to_keep(id, unmark(author, edit nested, id, keys)))
 }
 
-fn unmark(author: Author, edit tx: Tx, id: Int, mistaken: Progress) -> Marks {
+fn unmark(author: Author, edit tx: Tx, id: Int, keys: MarkKeys) -> Marks {
   // The job and its marks are read once it's locked.
   claim before jobs.find_latest(_, _, job_id) { job_id == id and jobs.lock(id: id) returned _ }
   claim before jobs.find_marks(_, _, job_id) { job_id == id and jobs.lock(id: id) returned _ }
 
   // All of the marks that were named go, from this job, and no others.
-  claim if succeeds { remove_marks returned _ }
-  claim before remove_marks(_, _, job_id, started, made) {
-    job_id == id and started == mistaken.started and made == mistaken.made
+  claim if succeeds { save_unmark returned _ }
+  claim before save_unmark(_, _, job_id, started, made) {
+    job_id == id and started == keys.started and made == keys.made
   }
 
   // They've all passed the check, for the version that the caller saw.
-  claim before remove_marks(_, _, _, started, made) {
-    (any jobs.find_latest(_, _, _) returned some(seen) { seen.version == mistaken.version })
+  claim before save_unmark(_, _, _, started, made) {
+    (any jobs.find_latest(_, _, _) returned some(seen) { seen.version == keys.version })
       and any jobs.find_marks(_, _, _) returned found {
-        Marks.check_removal(found, started, made) returned _
+        Marks.check_unmark(found, started, made) returned _
       }
   }
 
@@ -105,15 +101,15 @@ fn unmark(author: Author, edit tx: Tx, id: Int, mistaken: Progress) -> Marks {
   claim if succeeds {
     any jobs.find_latest(_, _, _) returned some(seen) {
       jobs.add_refund.calls.size == Int(any setup in seen.unused_setups.value {
-        setup.cents != 0 and mistaken.made.has(setup.key)
+        setup.cents != 0 and keys.made.has(setup.key)
       })
     }
   }
 
   claim before jobs.add_refund(_, _, refunded, made) {
     jobs.find_latest(id: id) returned some(refunded)
-      and remove_marks returned _
-      and after remove_marks(_, _, _, _, _) returned _ {
+      and save_unmark returned _
+      and after save_unmark(_, _, _, _, _) returned _ {
         any jobs.find_marks(_, _, _) returned left { left.made == made }
       }
   }
@@ -121,15 +117,15 @@ fn unmark(author: Author, edit tx: Tx, id: Int, mistaken: Progress) -> Marks {
   reach = author.reach()
   _ = jobs.lock(edit tx, reach, author.estimates_to_edit(), id)
   latest = error.found(jobs.find_latest(edit tx, reach, id))  // It may be canceled.
-  latest.refuse_if_stale(mistaken.version)
+  latest.refuse_if_stale(keys.version)
   marked = jobs.find_marks(edit tx, reach, id)
-  marked.check_removal(mistaken.started, mistaken.made) catch invalid {
-    fail errors.invalid_unmarking(invalid.problems)
+  marked.check_unmark(keys.started, keys.made) catch invalid {
+    fail errors.invalid_unmark(invalid.problems)
   }
 
-  remove_marks(edit tx, author, id, mistaken.started, mistaken.made)
+  save_unmark(edit tx, author, id, keys.started, keys.made)
   remaining = jobs.find_marks(edit tx, reach, id)
-  named = Set.of(mistaken.made)
+  named = Set.of(keys.made)
   if latest.unused_setups.value.any(setup => setup.cents != 0 and named.has(setup.key)) {
     jobs.add_refund(edit tx, author, latest, remaining.made)
   }
@@ -137,11 +133,11 @@ fn unmark(author: Author, edit tx: Tx, id: Int, mistaken: Progress) -> Marks {
   remaining
 }
 
-fn remove_marks(edit tx: Tx, author: Author, id: Int, started: [RecordKey], made: [RecordKey]) {
+fn save_unmark(edit tx: Tx, author: Author, id: Int, started: [RecordKey], made: [RecordKey]) {
   tx.execute(
-    "delete from {author.started_pieces_to_remove()} where job_id = {id} and key = any({started})"
+    "delete from {author.started_pieces_to_unmark()} where job_id = {id} and key = any({started})"
   )
   tx.execute(
-    "delete from {author.made_setups_to_remove()} where job_id = {id} and key = any({made})"
+    "delete from {author.made_setups_to_unmark()} where job_id = {id} and key = any({made})"
   )
 }

@@ -95,7 +95,7 @@ fn mark_at_random(edit rng: random.Rng, edit job: model.Job) {
   started = drawn.keys(edit rng, "p", Size(rng.below(5) / 4))
   made = drawn.keys(edit rng, "s", 1 + rng.below(2))
   reply = mark(admin(), started.join(" "), made.join(" "), job.version)
-  job = job.marked(started, made) else {
+  job = job.after_mark(started, made) else {
     expect code_of(reply) == "422 invalid_progress"
     return
   }
@@ -118,7 +118,7 @@ fn unmark_at_random(edit rng: random.Rng, edit job: model.Job) {
   before = admin().get("/jobs/1")
   reply = unmark(admin(), started.join(" "), made.join(" "), job.version)
   after = admin().get("/jobs/1")
-  next = job.unmarked(started, made) else {
+  next = job.after_unmark(started, made) else {
     expect code_of(reply) == "422 invalid_progress" and after.body == before.body
     return expect_marks(after, job)
   }
@@ -224,7 +224,7 @@ test "a drawn job whose setups are made moves to each revision as it does in the
     for _ in 0..10 {
       made: List<Text> =
         job.lines.filter(line => line.kind == :setup and rng.below(4) > 0).map(line => line.source)
-      job = job.marked([], made) else panic("they're in its lines")
+      job = job.after_mark([], made) else panic("they're in its lines")
       expect_marks(mark(admin(), "", made.join(" "), job.version), job)
 
       offers.push(drawn.revision(edit rng, offers[job.revision - 1]))
