@@ -19,32 +19,24 @@ pub fn refuse_nuls(fields: [(Text, Name)]) {
   fail error.with_problems(error.bad_request("A name or a title has a NUL."), first_of(problems))
 }
 
+fn unprocessable(message: error.Sentence, code: error.Sentence, problems: [Problem]) -> Error {
+  error.with_problems(error.new(422, message, code: code), first_of(problems))
+}
+
 pub fn invalid_offer(problems: [Problem]) -> Error {
-  error.with_problems(
-    error.new(422, "The offer has mistakes.", code: "invalid_offer"),
-    first_of(problems),
-  )
+  unprocessable("The offer has mistakes.", "invalid_offer", problems)
 }
 
 pub fn invalid_picks(problems: [Problem]) -> Error {
-  error.with_problems(
-    error.new(422, "That can't be ordered.", code: "invalid_picks"),
-    first_of(problems),
-  )
+  unprocessable("That can't be ordered.", "invalid_picks", problems)
 }
 
 pub fn invalid_mark(problems: [Problem]) -> Error {
-  error.with_problems(
-    error.new(422, "That can't be marked.", code: "invalid_progress"),
-    first_of(problems),
-  )
+  unprocessable("That can't be marked.", "invalid_progress", problems)
 }
 
 pub fn invalid_unmark(problems: [Problem]) -> Error {
-  error.with_problems(
-    error.new(422, "That can't be taken back.", code: "invalid_progress"),
-    first_of(problems),
-  )
+  unprocessable("That can't be taken back.", "invalid_progress", problems)
 }
 
 pub fn stale_revision(latest: Int) -> Error {
