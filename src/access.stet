@@ -96,14 +96,14 @@ pub fn AccountEditor.new(edit tx: Tx, manager: Manager) -> AccountEditor {
   AccountEditor { token: hold_token(edit tx, manager.staff.id) }
 }
 
-// One of the staff who is writing an estimate, or marking a job's progress.
-pub check Author { token: HeldToken, staff: read Staff<Login> }
+// One of the staff who is writing an estimate, or marking, unmarking or refunding a job.
+pub check StaffWriter { token: HeldToken, staff: read Staff<Login> }
 
-pub fn Author.new(edit tx: Tx, staff: Staff<Login>) -> Author {
-  Author { token: hold_token(edit tx, staff.id), staff }
+pub fn StaffWriter.new(edit tx: Tx, staff: Staff<Login>) -> StaffWriter {
+  StaffWriter { token: hold_token(edit tx, staff.id), staff }
 }
 
-pub fn Author.account_id(self) -> Int { @token.account_id }
+pub fn StaffWriter.account_id(self) -> Int { @token.account_id }
 
 // A customer who is ordering, or changing their job.
 pub check Buyer { token: HeldToken, customer: read Customer }
@@ -158,7 +158,7 @@ pub fn Manager.reach(self) -> Reach { staff_reach(@staff) }
 
 pub fn Buyer.reach(self) -> Reach { @customer.reach() }
 
-pub fn Author.reach(self) -> Reach { staff_reach(@staff) }
+pub fn StaffWriter.reach(self) -> Reach { staff_reach(@staff) }
 
 pub fn staff_reach(staff: Staff<Login>) -> Reach {
   estimates = Estimates.whole().for_staff(staff)
@@ -173,11 +173,11 @@ pub fn Reach.estimates(self) -> sql.Rows<Estimates> { @rows }
 
 pub fn Reach.revisions(self) -> sql.Rows<Revisions> { Revisions.under(@parents).readable() }
 
-pub fn Author.estimates_to_edit(self) -> sql.Writable<Estimates, sql.Everyone> {
+pub fn StaffWriter.estimates_to_edit(self) -> sql.Writable<Estimates, sql.Everyone> {
   Estimates.whole().for_staff(@staff)
 }
 
-pub fn Author.revisions_to_add(self) -> sql.Writable<Revisions, sql.Children> {
+pub fn StaffWriter.revisions_to_add(self) -> sql.Writable<Revisions, sql.Children> {
   Revisions.under(staff_reach(@staff).parents).writable()
 }
 
@@ -241,7 +241,9 @@ pub fn Buyer.versions_to_add(self) -> VersionTables {
   VersionTables { jobs: @reach().job_parents() }
 }
 
-pub fn Author.refunds_to_add(self) -> VersionTables {
+// The only versions that staff add are refunds, so main.stet claims that just `jobs.add_refund`
+// calls this.
+pub fn StaffWriter.refunds_to_add(self) -> VersionTables {
   VersionTables { jobs: @reach().job_parents() }
 }
 
@@ -271,19 +273,22 @@ pub fn Reach.made_setups(self) -> sql.Rows<MadeSetups> {
   MadeSetups.under(@job_parents()).readable()
 }
 
-pub fn Author.started_pieces_to_mark(self) -> sql.Writable<StartedPieces, sql.Children> {
+// Each `_to_mark` gives the same rows as its `_to_unmark`. They stay apart so that main.stet can
+// claim that only `progress.mark` takes the first, and only `progress.save_unmark` the second.
+
+pub fn StaffWriter.started_pieces_to_mark(self) -> sql.Writable<StartedPieces, sql.Children> {
   StartedPieces.under(@reach().job_parents()).writable()
 }
 
-pub fn Author.made_setups_to_mark(self) -> sql.Writable<MadeSetups, sql.Children> {
+pub fn StaffWriter.made_setups_to_mark(self) -> sql.Writable<MadeSetups, sql.Children> {
   MadeSetups.under(@reach().job_parents()).writable()
 }
 
-pub fn Author.started_pieces_to_unmark(self) -> sql.Writable<StartedPieces, sql.Children> {
+pub fn StaffWriter.started_pieces_to_unmark(self) -> sql.Writable<StartedPieces, sql.Children> {
   StartedPieces.under(@reach().job_parents()).writable()
 }
 
-pub fn Author.made_setups_to_unmark(self) -> sql.Writable<MadeSetups, sql.Children> {
+pub fn StaffWriter.made_setups_to_unmark(self) -> sql.Writable<MadeSetups, sql.Children> {
   MadeSetups.under(@reach().job_parents()).writable()
 }
 

@@ -9,7 +9,7 @@ import server/http { Created, MaybeStaff, Staff }
 import server/owned
 import server/row
 import server/verbs { Verbs }
-import ./access { Author, Login, Reach }
+import ./access { Login, Reach, StaffWriter }
 import ./errors
 import ./offer { Name, Offer, RecordKey }
 import ./offer_check { CheckedOffer }
@@ -55,18 +55,18 @@ data Saved is Json, Row { id: Int, revision: Int }
 
 fn add_estimate(staff: Staff<Login>, edit tx: Tx, new: NewEstimate) -> Created<Saved> {
   refuse_nuls(new.title, new.offer)
-  author = Author(edit tx, staff)
+  writer = StaffWriter(edit tx, staff)
   customer = tx.one<Int>(
     "select id from {access.accounts(staff)} where id = {new.customer_id} and role = 'customer'"
   )
   customer_id = error.check_field("customer_id", customer, "isn't a customer's")
 
   saved = row.required(tx.execute_one<Saved>("""
-    insert into {author.estimates_to_edit()} (customer_id, revision) values ({customer_id}, 1)
+    insert into {writer.estimates_to_edit()} (customer_id, revision) values ({customer_id}, 1)
     returning id, revision
     """))
 
-  add_revision(author, edit tx, saved, new.title, check_offer(new.offer))
+  add_revision(writer, edit tx, saved, new.title, check_offer(new.offer))
   Created(saved)
 }
 
@@ -85,13 +85,13 @@ fn revise(staff: Staff<Login>, edit tx: Tx, id: Int, edited: Edit) -> Saved {
   }
 
   refuse_nuls(edited.title, edited.offer)
-  author = Author(edit tx, staff)
-  estimates = author.estimates_to_edit()
+  writer = StaffWriter(edit tx, staff)
+  estimates = writer.estimates_to_edit()
   estimate = error.found(tx.find_for_update<Estimate>(estimates, id))
   if edited.revision != estimate.revision { fail errors.stale_revision(estimate.revision) }
 
   saved = Saved { id: estimate.id, revision: estimate.revision + 1 }
-  add_revision(author, edit tx, saved, edited.title, check_offer(edited.offer))
+  add_revision(writer, edit tx, saved, edited.title, check_offer(edited.offer))
   tx.must_change("update {estimates} set revision = {saved.revision} where id = {id}")
   saved
 }
@@ -104,11 +104,11 @@ fn check_offer(offered: Offer) -> CheckedOffer {
   offer_check.check(offered) catch invalid { fail errors.invalid_offer(invalid.problems) }
 }
 
-fn add_revision(author: Author, edit tx: Tx, saved: Saved, title: Str, checked: CheckedOffer) {
+fn add_revision(writer: StaffWriter, edit tx: Tx, saved: Saved, title: Str, checked: CheckedOffer) {
   tx.execute("""
-    insert into {author.revisions_to_add().under_parent(saved.id)}
+    insert into {writer.revisions_to_add().under_parent(saved.id)}
       (number, title, author_id, offer)
-    values ({saved.revision}, {title}, {author.account_id()}, {json.AsText(copy checked.offer)})
+    values ({saved.revision}, {title}, {writer.account_id()}, {json.AsText(copy checked.offer)})
     """)
 }
 

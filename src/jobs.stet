@@ -9,7 +9,7 @@ import server/http { MaybeStaff }
 import server/owned
 import server/row
 import server/verbs { Verbs }
-import ./access { Author, Buyer, Login, Reach, VersionTables }
+import ./access { Buyer, Login, Reach, StaffWriter, VersionTables }
 import ./billing { Bill, MadeSetup }
 import ./errors
 import ./estimates { Estimate }
@@ -117,7 +117,7 @@ pub fn add(edit tx: Tx, buyer: Buyer, estimate: Estimate, title: Str, lines: [Li
 
 // Adds a version with the same work as `latest`, which only pays for the setups that are still
 // made.
-pub fn add_refund(edit tx: Tx, author: Author, latest: Version, made: [MadeSetup]) {
+pub fn add_refund(edit tx: Tx, writer: StaffWriter, latest: Version, made: [MadeSetup]) {
   claim if succeeds { add_version returned _ }
   claim add_version.calls.size <= 1
 
@@ -135,8 +135,8 @@ pub fn add_refund(edit tx: Tx, author: Author, latest: Version, made: [MadeSetup
     billing.charges(bill, made) and latest.owed_cents + bill.difference_cents == bill.owed_cents
   }
 
-  bill = billing.bill(find_lines(edit tx, author.reach(), latest), made, latest.owed_cents)
-  add_version(edit tx, author.refunds_to_add(), latest.next_heading(), bill)
+  bill = billing.bill(find_lines(edit tx, writer.reach(), latest), made, latest.owed_cents)
+  add_version(edit tx, writer.refunds_to_add(), latest.next_heading(), bill)
 }
 
 pub fn add_version(edit tx: Tx, tables: VersionTables, heading: Heading, bill: Bill) {

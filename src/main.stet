@@ -22,7 +22,7 @@ import ./tracing
 import ./offer_check
 
 // Every offer is saved by one function, which only takes one that has passed the whole check.
-claim never uses access.Author.revisions_to_add except [estimates.add_revision]
+claim never uses access.StaffWriter.revisions_to_add except [estimates.add_revision]
 claim never uses estimates.add_revision except [estimates.add_estimate, estimates.revise]
 claim never uses offer_check.recheck except [estimates.Revision.lines_for]
 
@@ -34,7 +34,7 @@ claim never uses access.Buyer.jobs_to_add except [jobs.add]
 // with any refund.
 claim never uses access.VersionTables.versions except [jobs.add_version]
 claim never uses access.VersionTables.lines except [jobs.add_version]
-claim never uses access.Author.refunds_to_add except [jobs.add_refund]
+claim never uses access.StaffWriter.refunds_to_add except [jobs.add_refund]
 
 claim never uses jobs.add_version except [
   jobs.add,
@@ -44,10 +44,10 @@ claim never uses jobs.add_version except [
 ]
 
 claim never uses jobs.add_refund except [progress.unmark]
-claim never uses access.Author.started_pieces_to_mark except [progress.mark]
-claim never uses access.Author.made_setups_to_mark except [progress.mark]
-claim never uses access.Author.started_pieces_to_unmark except [progress.save_unmark]
-claim never uses access.Author.made_setups_to_unmark except [progress.save_unmark]
+claim never uses access.StaffWriter.started_pieces_to_mark except [progress.mark]
+claim never uses access.StaffWriter.made_setups_to_mark except [progress.mark]
+claim never uses access.StaffWriter.started_pieces_to_unmark except [progress.save_unmark]
+claim never uses access.StaffWriter.made_setups_to_unmark except [progress.save_unmark]
 claim never uses progress.save_unmark except [progress.unmark]
 
 fn add_routes(edit router: http.Router<Login>) {

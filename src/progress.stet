@@ -7,7 +7,7 @@ import sql { Row }
 import server/db { Tx }
 import server/http { Staff }
 import server/verbs { Verbs }
-import ./access { Author, Login }
+import ./access { Login, StaffWriter }
 import ./errors
 import ./jobs
 import ./marks { Marks }
@@ -44,11 +44,11 @@ fn show_marks(staff: Staff<Login>, edit tx: Tx, outcome: Outcome<KeptMarks>) -> 
 }
 
 fn post_marks(staff: Staff<Login>, edit tx: Tx, id: Int, keys: MarkKeys) -> Kept<KeptMarks> {
-  author = Author(edit tx, staff)
-  retries.keep(edit tx, nested => to_keep(id, mark(author, edit nested, id, keys)))
+  writer = StaffWriter(edit tx, staff)
+  retries.keep(edit tx, nested => to_keep(id, mark(writer, edit nested, id, keys)))
 }
 
-fn mark(author: Author, edit tx: Tx, id: Int, keys: MarkKeys) -> Marks {
+fn mark(writer: StaffWriter, edit tx: Tx, id: Int, keys: MarkKeys) -> Marks {
   // Marks take the lock that a change does, and are for the open version that the caller saw.
   claim before jobs.find_latest(_, _, job_id) { job_id == id and jobs.lock(id: id) returned _ }
   claim before Tx.insert_all(_, _, _, _) {
@@ -57,8 +57,8 @@ fn mark(author: Author, edit tx: Tx, id: Int, keys: MarkKeys) -> Marks {
     }
   }
 
-  reach = author.reach()
-  _ = jobs.lock(edit tx, reach, author.estimates_to_edit(), id)
+  reach = writer.reach()
+  _ = jobs.lock(edit tx, reach, writer.estimates_to_edit(), id)
   latest = jobs.open_version_seen(edit tx, reach, id, keys.version)
   lines = jobs.find_lines(edit tx, reach, latest)
   marked = jobs.find_marks(edit tx, reach, id)
@@ -67,17 +67,17 @@ fn mark(author: Author, edit tx: Tx, id: Int, keys: MarkKeys) -> Marks {
   }
 
   pieces = new.started.map(key => StartedPiece { key })
-  _ = tx.insert_all(author.started_pieces_to_mark().under_parent(id), pieces)
-  _ = tx.insert_all(author.made_setups_to_mark().under_parent(id), new.made)
+  _ = tx.insert_all(writer.started_pieces_to_mark().under_parent(id), pieces)
+  _ = tx.insert_all(writer.made_setups_to_mark().under_parent(id), new.made)
   jobs.find_marks(edit tx, reach, id)
 }
 
 fn post_unmarking(staff: Staff<Login>, edit tx: Tx, id: Int, keys: MarkKeys) -> Kept<KeptMarks> {
-  author = Author(edit tx, staff)
-  retries.keep(edit tx, nested => to_keep(id, unmark(author, edit nested, id, keys)))
+  writer = StaffWriter(edit tx, staff)
+  retries.keep(edit tx, nested => to_keep(id, unmark(writer, edit nested, id, keys)))
 }
 
-fn unmark(author: Author, edit tx: Tx, id: Int, keys: MarkKeys) -> Marks {
+fn unmark(writer: StaffWriter, edit tx: Tx, id: Int, keys: MarkKeys) -> Marks {
   // The job and its marks are read once it's locked.
   claim before jobs.find_latest(_, _, job_id) { job_id == id and jobs.lock(id: id) returned _ }
   claim before jobs.find_marks(_, _, job_id) { job_id == id and jobs.lock(id: id) returned _ }
@@ -114,8 +114,8 @@ fn unmark(author: Author, edit tx: Tx, id: Int, keys: MarkKeys) -> Marks {
       }
   }
 
-  reach = author.reach()
-  _ = jobs.lock(edit tx, reach, author.estimates_to_edit(), id)
+  reach = writer.reach()
+  _ = jobs.lock(edit tx, reach, writer.estimates_to_edit(), id)
   latest = error.found(jobs.find_latest(edit tx, reach, id))  // It may be canceled.
   latest.refuse_if_stale(keys.version)
   marked = jobs.find_marks(edit tx, reach, id)
@@ -123,21 +123,21 @@ fn unmark(author: Author, edit tx: Tx, id: Int, keys: MarkKeys) -> Marks {
     fail errors.invalid_unmark(invalid.problems)
   }
 
-  save_unmark(edit tx, author, id, keys.started, keys.made)
+  save_unmark(edit tx, writer, id, keys.started, keys.made)
   remaining = jobs.find_marks(edit tx, reach, id)
   named = Set.of(keys.made)
   if latest.unused_setups.value.any(setup => setup.cents != 0 and named.has(setup.key)) {
-    jobs.add_refund(edit tx, author, latest, remaining.made)
+    jobs.add_refund(edit tx, writer, latest, remaining.made)
   }
 
   remaining
 }
 
-fn save_unmark(edit tx: Tx, author: Author, id: Int, started: [RecordKey], made: [RecordKey]) {
+fn save_unmark(edit tx: Tx, writer: StaffWriter, id: Int, started: [RecordKey], made: [RecordKey]) {
   tx.execute(
-    "delete from {author.started_pieces_to_unmark()} where job_id = {id} and key = any({started})"
+    "delete from {writer.started_pieces_to_unmark()} where job_id = {id} and key = any({started})"
   )
   tx.execute(
-    "delete from {author.made_setups_to_unmark()} where job_id = {id} and key = any({made})"
+    "delete from {writer.made_setups_to_unmark()} where job_id = {id} and key = any({made})"
   )
 }
