@@ -13,13 +13,25 @@ import ./jobs { Heading, Version }
 import ./marks { Marks }
 import ./offer { RecordKey }
 import ./planning { Line }
-import ./retries { Kept, Outcome }
+import ./retries
 
 pub fn add_routes(edit router: http.Router<Login>) {
   router.with(http.Options { max_body: 256 << 10, cpu: 2s }, group => {
     group.query("POST /jobs/:id/preview", preview)
-    group.change_then("POST /jobs/:id/changes", post_change, show_added)
-    group.change_then("POST /jobs/:id/cancel", post_cancellation, show_added)
+    group.change_then(
+      "POST /jobs/:id/changes",
+      (customer: Customer, edit tx: Tx, id: Int, body: Change) => {
+        retries.keep_version(customer, edit tx, id, body, change_job)
+      },
+      retries.show_version,
+    )
+    group.change_then(
+      "POST /jobs/:id/cancel",
+      (customer: Customer, edit tx: Tx, id: Int, body: Cancellation) => {
+        retries.keep_version(customer, edit tx, id, body, cancel_job)
+      },
+      retries.show_version,
+    )
   })
 }
 
@@ -44,12 +56,7 @@ spec fn follows(heading: Heading, latest: Version, seen: Int) -> Bool {
 
 data Change is Json { version: Int, revision: Int, picks: List<RecordKey>, owed_cents: Int }
 
-fn post_change(customer: Customer, edit tx: Tx, id: Int, change: Change) -> Kept<Added> {
-  buyer = Buyer(edit tx, customer)
-  retries.keep(edit tx, nested => change_job(buyer, edit nested, id, change))
-}
-
-fn change_job(buyer: Buyer, edit tx: Tx, id: Int, change: Change) -> Added {
+fn change_job(buyer: Buyer, edit tx: Tx, id: Int, change: Change) -> Heading {
   // The job is read once it's locked, so no mark, change or edit comes in between.
   claim before jobs.find_latest(_, _, job_id) { job_id == id and jobs.lock(id: id) returned _ }
 
@@ -108,17 +115,7 @@ fn change_job(buyer: Buyer, edit tx: Tx, id: Int, change: Change) -> Added {
 
 data Cancellation is Json { version: Int, owed_cents: Int }
 
-fn post_cancellation(
-  customer: Customer,
-  edit tx: Tx,
-  id: Int,
-  cancellation: Cancellation,
-) -> Kept<Added> {
-  buyer = Buyer(edit tx, customer)
-  retries.keep(edit tx, nested => cancel_job(buyer, edit nested, id, cancellation))
-}
-
-fn cancel_job(buyer: Buyer, edit tx: Tx, id: Int, cancellation: Cancellation) -> Added {
+fn cancel_job(buyer: Buyer, edit tx: Tx, id: Int, cancellation: Cancellation) -> Heading {
   claim before jobs.find_latest(_, _, job_id) { job_id == id and jobs.lock(id: id) returned _ }
   claim before jobs.add_version(_, _, heading, bill) {
     bill.owed_cents == cancellation.owed_cents
@@ -207,20 +204,8 @@ fn check_and_bill_cancellation(edit tx: Tx, reach: Reach, latest: Version) -> Bi
   billing.bill(lines: [], made: marked.made, owed_before: latest.owed_cents)
 }
 
-// A version can be too large to keep as the reply to a retry. It never changes, so this is kept,
-// and the reply is made again from it.
-data Added is Json { id: Int, version: Int }
-
-fn add_if_agreed(edit tx: Tx, buyer: Buyer, heading: Heading, bill: Bill, agreed: Int) -> Added {
+fn add_if_agreed(edit tx: Tx, buyer: Buyer, heading: Heading, bill: Bill, agreed: Int) -> Heading {
   if agreed != bill.owed_cents { fail errors.amount_differs(bill.owed_cents) }
   jobs.add_version(edit tx, buyer.versions_to_add(), heading, bill)
-  Added { id: heading.id, version: heading.version }
-}
-
-fn show_added(customer: Customer, edit tx: Tx, outcome: Outcome<Added>) -> http.Response? {
-  reach = customer.reach()
-  outcome.respond(added => {
-    version = row.required(jobs.find_version(edit tx, reach, added.id, added.version))
-    http.json(201, json.encode(jobs.with_lines(edit tx, reach, version)))
-  })
+  heading
 }

@@ -1,7 +1,6 @@
 // Staff mark a job's progress, and unmark it to take back a mistake. A mark belongs to the job and
 // not to a version, but an unmark refunds whatever was being charged because of it.
 import error
-import format
 import json { Json }
 import sql { Row }
 import server/db { Tx }
@@ -12,41 +11,30 @@ import ./errors
 import ./jobs
 import ./marks { Marks }
 import ./offer { RecordKey }
-import ./retries { Kept, Outcome }
+import ./retries
 
 pub fn add_routes(edit router: http.Router<Login>) {
   router.with(http.Options { max_body: 256 << 10, cpu: 2s }, group => {
-    group.change_then("POST /jobs/:id/progress", post_marks, show_marks)
-    group.change_then("POST /jobs/:id/unmark", post_unmarking, show_marks)
+    group.change_then(
+      "POST /jobs/:id/progress",
+      (staff: Staff<Login>, edit tx: Tx, id: Int, body: MarkKeys) => {
+        retries.keep_marks(staff, edit tx, id, body, mark)
+      },
+      retries.show_marks,
+    )
+    group.change_then(
+      "POST /jobs/:id/unmark",
+      (staff: Staff<Login>, edit tx: Tx, id: Int, body: MarkKeys) => {
+        retries.keep_marks(staff, edit tx, id, body, unmark)
+      },
+      retries.show_marks,
+    )
   })
 }
 
 // The body of a mark or an unmark. `version` is the one that the caller saw.
 data MarkKeys is Json { version: Int, started: List<RecordKey> = [], made: List<RecordKey> = [] }
 data StartedPiece is Row { key: RecordKey }
-
-// A retry shows the marks as they were, unless that's more than the library keeps, which is 1 MiB.
-// Then none are kept, and each reply reads those of the job `too_large_in`.
-data KeptMarks is Json { marks: format.Flat<Marks>, too_large_in: Int? = none }
-
-const max_kept_bytes = 1_000_000
-
-fn to_keep(id: Int, take marked: Marks) -> KeptMarks {
-  if json.encode(marked).size <= max_kept_bytes { return KeptMarks { marks: format.Flat(marked) } }
-  KeptMarks { marks: format.Flat(Marks { started: [], made: [] }), too_large_in: id }
-}
-
-fn show_marks(staff: Staff<Login>, edit tx: Tx, outcome: Outcome<KeptMarks>) -> http.Response? {
-  outcome.respond(kept => {
-    id = kept.too_large_in else return http.json(200, json.encode(kept.marks.value))
-    http.json(200, json.encode(jobs.find_marks(edit tx, access.staff_reach(staff), id)))
-  })
-}
-
-fn post_marks(staff: Staff<Login>, edit tx: Tx, id: Int, keys: MarkKeys) -> Kept<KeptMarks> {
-  writer = StaffWriter(edit tx, staff)
-  retries.keep(edit tx, nested => to_keep(id, mark(writer, edit nested, id, keys)))
-}
 
 fn mark(writer: StaffWriter, edit tx: Tx, id: Int, keys: MarkKeys) -> Marks {
   // Marks take the lock that a change does, and are for the open version that the caller saw.
@@ -70,11 +58,6 @@ fn mark(writer: StaffWriter, edit tx: Tx, id: Int, keys: MarkKeys) -> Marks {
   _ = tx.insert_all(writer.started_pieces_to_mark().under_parent(id), pieces)
   _ = tx.insert_all(writer.made_setups_to_mark().under_parent(id), new.made)
   jobs.find_marks(edit tx, reach, id)
-}
-
-fn post_unmarking(staff: Staff<Login>, edit tx: Tx, id: Int, keys: MarkKeys) -> Kept<KeptMarks> {
-  writer = StaffWriter(edit tx, staff)
-  retries.keep(edit tx, nested => to_keep(id, unmark(writer, edit nested, id, keys)))
 }
 
 fn unmark(writer: StaffWriter, edit tx: Tx, id: Int, keys: MarkKeys) -> Marks {
