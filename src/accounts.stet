@@ -9,6 +9,7 @@ import server/row
 import server/verbs { Verbs }
 import ./access { AccountEditor, Login, Manager, Role }
 import ./errors
+import ./nuls
 import ./offer { Name }
 
 pub fn add_routes(edit router: http.Router<Login>) {
@@ -23,7 +24,7 @@ data NewAccount is Json { name: Name, role: Role }
 data Added is Json, Row { id: Int }
 
 fn add_account(manager: Manager, edit tx: Tx, new: NewAccount) -> Created<Added> {
-  errors.refuse_nuls([("name", new.name)])
+  nuls.refuse_in_account(new.name)
   editor = AccountEditor(edit tx, manager)
   Created(row.required(tx.execute_one<Added>("""
     insert into {access.accounts_to_manage(editor)} (name, role) values ({new.name}, {new.role})

@@ -2,7 +2,6 @@
 import error { Error, Problem }
 import json { Json }
 import server/http
-import ./offer { Name }
 
 // A request can have a million mistakes. A reply lists as many as the library's 400 does.
 pub const max_problems = 100
@@ -10,13 +9,8 @@ pub type Problems = List<Problem> where it.size <= max_problems
 
 fn first_of(problems: [Problem]) -> Problems { problems.first_items(max_problems) }
 
-// Postgres can't store a NUL, and wouldn't say which field has it.
-pub fn refuse_nuls(fields: [(Text, Name)]) {
-  problems = fields
-    .filter(((_, name)) => name.contains("\0"))
-    .map(((field, _)) => Problem { field, reason: "can't have a NUL" })
-  if problems.is_empty() { return }
-  fail error.with_problems(error.bad_request("A name or a title has a NUL."), first_of(problems))
+pub fn has_nul(problems: [Problem]) -> Error {
+  error.with_problems(error.bad_request("A name or a title has a NUL."), first_of(problems))
 }
 
 fn unprocessable(message: error.Sentence, code: error.Sentence, problems: [Problem]) -> Error {

@@ -11,6 +11,7 @@ import server/row
 import server/verbs { Verbs }
 import ./access { Login, Reach, StaffWriter }
 import ./errors
+import ./nuls
 import ./offer { Name, Offer, RecordKey }
 import ./offer_check { CheckedOffer }
 import ./planning { Line }
@@ -54,7 +55,7 @@ data NewEstimate is Json { customer_id: Int, title: Name, offer: Offer }
 data Saved is Json, Row { id: Int, revision: Int }
 
 fn add_estimate(staff: Staff<Login>, edit tx: Tx, new: NewEstimate) -> Created<Saved> {
-  refuse_nuls(new.title, new.offer)
+  nuls.refuse_in_estimate(new.title, new.offer)
   writer = StaffWriter(edit tx, staff)
   customer = tx.one<Int>(
     "select id from {access.accounts(staff)} where id = {new.customer_id} and role = 'customer'"
@@ -84,7 +85,7 @@ fn revise(staff: Staff<Login>, edit tx: Tx, id: Int, edited: Edit) -> Saved {
       }
   }
 
-  refuse_nuls(edited.title, edited.offer)
+  nuls.refuse_in_estimate(edited.title, edited.offer)
   writer = StaffWriter(edit tx, staff)
   estimates = writer.estimates_to_edit()
   estimate = error.found(tx.find_for_update<Estimate>(estimates, id))
@@ -94,10 +95,6 @@ fn revise(staff: Staff<Login>, edit tx: Tx, id: Int, edited: Edit) -> Saved {
   add_revision(writer, edit tx, saved, edited.title, check_offer(edited.offer))
   tx.must_change("update {estimates} set revision = {saved.revision} where id = {id}")
   saved
-}
-
-fn refuse_nuls(title: Name, offered: Offer) {
-  errors.refuse_nuls([("title", title)] + offered.names())
 }
 
 fn check_offer(offered: Offer) -> CheckedOffer {

@@ -7,7 +7,7 @@ import sql { Row }
 pub type RecordKey = Text where is_key(it), "must be 1 to 64 of a to z, 0 to 9, - and _"
 
 // Offers have been saved with this type, so Stet doesn't let it be narrowed. A request that has
-// one also calls `errors.refuse_nuls`.
+// one is also checked by nuls.stet.
 pub type Name = Text
   where not it.is_blank() and it.char_count() <= 200, "must have 1 to 200 characters"
 
@@ -92,27 +92,6 @@ pub fn Piece.alternatives(self) -> List<Alternative> {
 
 pub fn Offer.alternatives(self) -> List<Alternative> {
   @pieces.flat_map(piece => piece.alternatives())
-}
-
-// Returns each name with its field, as a 400 would give that for a request's `offer`.
-pub fn Offer.names(self) -> List<(Text, Name)> {
-  var found = List<(Text, Name)>()
-  for piece_at, piece in @pieces {
-    field = "offer.pieces[{piece_at}]"
-    found.push(("{field}.name", piece.name))
-    for choice_at, choice in piece.choices {
-      for at, alternative in choice.alternatives {
-        found.push(("{field}.choices[{choice_at}].alternatives[{at}].name", alternative.name))
-      }
-    }
-
-    for at, operation in piece.operations {
-      found.push(("{field}.operations[{at}].name", operation.name))
-    }
-  }
-
-  for at, setup in @setups { found.push(("offer.setups[{at}].name", setup.name)) }
-  found
 }
 
 pub spec fn is_offered(offered: Offer, key: Str) -> Bool {
