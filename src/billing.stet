@@ -5,7 +5,7 @@ import sql { Row }
 import ./offer { RecordKey }
 import ./planning { Line, has_line }
 
-// It has the setup's name and whole cost from when it was first marked.
+// It has the name and the whole cost that the setup had when it got this mark.
 pub data MadeSetup { key: RecordKey, name: Text, cents: Int }
 pub MadeSetup is Json { is_saved = true }
 pub MadeSetup is Row

@@ -62,7 +62,7 @@ test "an alternative that takes two picks from one choice is refused" {
   }
 }
 
-// NOTES.md asks whether this should be refused.
+// Each alternative is checked alone, as NOTES.md says.
 test "an offer is accepted even if its required choices can't all be settled together" {
   var offered = folders()
   for edit run in offered.pieces[1].choices[0].alternatives { run.requires = ["matte"] }

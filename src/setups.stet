@@ -146,7 +146,8 @@ fn charge(setup: Setup, work: [Line]) -> List<Line> {
   claim result.sum(line => line.cents) == if is_needed(setup, work) { setup.cents } else { 0 }
   claim is_shared_fairly(setup, work, result)
 
-  // No piece pays for a setup that only other pieces need.
+  // No piece pays for a setup that only other pieces need. `is_shared_fairly` implies this, but
+  // goes by `sharers`, which mirrors the code. This would still catch a slip that's made in both.
   claim every line in result {
     any kept in work {
       kept.piece == line.piece and setup.needed_by.has(kept.source)
