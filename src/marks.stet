@@ -63,6 +63,8 @@ fn keys_not_in(keys: [RecordKey], others: [RecordKey]) -> List<RecordKey> {
 }
 
 fn keys_with_no_line(keys: [RecordKey], lines: [Line], kind: LineKind) -> List<RecordKey> {
+  claim result.is_empty() == every key in keys { has_line(lines, kind, key) }
+
   sources = planning.sources(lines, kind)
   keys.filter(key => not sources.has(key))
 }
